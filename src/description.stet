@@ -1,0 +1,144 @@
+// Reads the engineer's description of a unit. README.md gives the format.
+import ./lanes { Lane, Permutation }
+import ./steps { AddressBit, Place, Step, Width }
+import ./syntax { refuse }
+import ./wiring { ByteOrder, Wiring }
+
+pub data Bridge { name: Text, wiring: Wiring }
+
+pub data Processor {
+  name: Text,
+  line_number: Int,
+  wiring: Wiring,
+  bridges: List<Bridge>,  // from the processor to memory
+}
+
+pub data Description {
+  bridges: Map<Text, Wiring> = Map(),
+  processors: Map<Text, Processor> = Map(),
+}
+
+// Composes the processor's whole path to memory.
+pub fn Processor.path(self) -> Wiring {
+  claim if succeeds { Width.all.any(width => result.allows(width)) }
+
+  var path = @wiring
+  for bridge in @bridges { path = path.then(bridge.wiring) }
+  if not Width.all.any(width => path.allows(width)) {
+    fail syntax.Mistake {
+      line_number: @line_number,
+      message: "no width is allowed all the way from {@name} to memory",
+    }
+  }
+
+  path
+}
+
+// The declaration that the lines being read belong to.
+type Section = outside | bridge(Text)
+
+pub fn parse(text: Str) -> Description {
+  var description = Description {}, section = Section.outside
+  syntax.each_line(text, (line_number, line) => {
+    words = line.words().list()
+    match words[0] {
+      "bridge" => section = :bridge(description.add_bridge(words))
+      "processor" => {
+        description.add_processor(line_number, words)
+        section = :outside
+      }
+      else => match section {
+        :bridge(name) => add_rule(edit description.bridges[name], line)
+        :outside => refuse("expected 'bridge' or 'processor'")
+      }
+    }
+  })
+
+  description
+}
+
+// Returns the bridge's name.
+fn Description.add_bridge(edit self, words: [Str]) -> Text {
+  [_, name] = words else refuse("expected 'bridge NAME'")
+  if @bridges.has(name) { refuse("there's already a bridge called {name}") }
+  @bridges[syntax.name(name)] = Wiring.new()
+  name
+}
+
+// Reads a line such as "16 32: reverse, xor 4".
+fn add_rule(edit bridge: Wiring, line: Str) {
+  (widths, some(list)) = line.cut(':') else refuse("expected 'WIDTH...: STEP, STEP...'")
+  for width in parse_widths(widths.words().list()) {
+    if bridge.allows(width) {
+      refuse("this bridge already has a line for width {width.bits()}")
+    }
+
+    var lanes = Permutation.straight()
+    for text in list.split(',') {
+      step = parse_step(text.trim())
+      lanes = lanes.then(step.at(width) catch misfit {
+        refuse("'{text.trim()}' can't be done at width {width.bits()}: {misfit.message}")
+      })
+    }
+
+    bridge.allow(width, lanes)
+  }
+}
+
+fn parse_widths(words: [Str]) -> List<Width> {
+  if words.is_empty() { refuse("expected at least one width") }
+  words.map(syntax.width)
+}
+
+fn parse_step(text: Str) -> Step {
+  words = text.words().list()
+  match words {
+    ["straight"] => :straight
+    ["reverse"] => :reverse
+    ["swap-bytes"] => :swap_bytes
+    ["swap-halves"] => :swap_halves
+    ["swap-words"] => :swap_words
+    ["order", ..] => :order(words[1..].map(word => Place(number_below(8, word))))
+    ["xor", mask] => :xor(Lane(number_below(16, mask)))
+    ["swap-address-bits", a, b] =>
+      :swap_address_bits(AddressBit(number_below(4, a)), AddressBit(number_below(4, b)))
+    else => refuse("'{text}' isn't a step. The steps are {step_forms}")
+  }
+}
+
+const step_forms = "straight, reverse, swap-bytes, swap-halves, swap-words, order BYTE..., "
+  + "xor MASK and swap-address-bits BIT BIT"
+
+fn number_below(limit: u8, word: Str) -> u8 {
+  number = syntax.number(word)
+  if number >= limit {
+    refuse("{word} is too large here, where it has to be below {limit}")
+  }
+
+  u8(number)
+}
+
+fn Description.add_processor(edit self, line_number: Int, words: [Str]) {
+  [_, name, order, "widths", ..] =
+    words else refuse("expected 'processor NAME little|big widths WIDTH... [via BRIDGE...]'")
+  if @processors.has(name) { refuse("there's already a processor called {name}") }
+  rest = words[4..]
+  via = rest.find("via") else rest.size
+  if via == rest.size - 1 { refuse("expected a bridge after 'via'") }
+
+  @processors[name] = Processor {
+    name: syntax.name(name),
+    line_number,
+    wiring: Wiring.of_processor(parse_order(order), parse_widths(rest[..via])),
+    bridges: rest[min(via + 1, rest.size)..].map(word => @find_bridge(word)),
+  }
+}
+
+fn parse_order(word: Str) -> ByteOrder {
+  ByteOrder.from_name(word) else refuse("'{word}' isn't a byte order, which is little or big")
+}
+
+fn Description.find_bridge(self, name: Str) -> Bridge {
+  wiring = @bridges.get(name) else refuse("no bridge called '{name}' is described above")
+  Bridge { name, wiring }
+}

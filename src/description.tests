@@ -1,0 +1,50 @@
+// Returns the line number and message with which a description is refused.
+fn refusal(text: Str) -> Text {
+  for _, processor in (parse(text) catch e { return "{e.line_number}: {e.message}" }).processors {
+    _ = processor.path() catch e { return "{e.line_number}: {e.message}" }
+  }
+
+  "accepted"
+}
+
+test "a path is composed from its processor, its bridges and their steps, in order" {
+  description = parse("""
+    bridge rotate  # Comments and blank lines are skipped.
+
+      32: order 1 2 3 0, swap-bytes
+    bridge flip
+      8 32: xor 0x8
+    processor host big widths 8 32 via rotate flip
+    """)
+  path = description.processors["host"].path()
+  expect not path.allows(:bits8)
+  expect path.at(:bits32) is some(lanes) and lanes.forward[..4] == [9, 10, 11, 8]
+}
+
+test "a bad bridge is refused" {
+  expect refusal("bridge") == "1: expected 'bridge NAME'"
+  expect refusal("bridge a\n\nbridge a") == "3: there's already a bridge called a"
+  expect refusal("bridge a.b").starts_with("1: 'a.b' isn't a name")
+  expect refusal("bridge a\n8 straight") == "2: expected 'WIDTH...: STEP, STEP...'"
+  expect refusal("bridge a\n: straight") == "2: expected at least one width"
+  expect refusal("bridge a\n24: reverse") == "2: '24' isn't a width, which is 8, 16, 32 or 64"
+  expect refusal("bridge a\n8: xor 1\n8: xor 2") == "3: this bridge already has a line for width 8"
+  expect refusal("bridge a\n8: reverse,").starts_with("2: '' isn't a step")
+  expect refusal("bridge a\n8: xor 16") == "2: 16 is too large here, where it has to be below 16"
+  expect refusal("bridge a\n8: swap-address-bits 0 4").starts_with("2: 4 is too large")
+  expect refusal("bridge a\n8 16: xor 3")
+    == "2: 'xor 3' can't be done at width 16: it would misalign the access"
+}
+
+test "a bad processor is refused" {
+  expect refusal("processor p big 8").starts_with("1: expected 'processor NAME")
+  expect refusal("processor p middle widths 8").starts_with("1: 'middle' isn't a byte order")
+  expect refusal("processor p big widths") == "1: expected at least one width"
+  expect refusal("processor p big widths 8 via") == "1: expected a bridge after 'via'"
+  expect refusal("processor p big widths 8 via a") == "1: no bridge called 'a' is described above"
+  expect refusal("processor p big widths 8\nprocessor p big widths 8")
+    == "2: there's already a processor called p"
+  expect refusal("bridge a\n16: reverse\nprocessor p big widths 8 via a")
+    == "3: no width is allowed all the way from p to memory"
+  expect refusal("bridge a\nprocessor p big widths 8\n8: straight").starts_with("3: expected")
+}

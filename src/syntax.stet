@@ -1,0 +1,54 @@
+// What the input files have in common: lines of words, comments, names and numbers.
+import ./steps { Width }
+
+// A problem with the line that's being read.
+pub data BadLine { message: Text }
+
+pub data Mistake { line_number: Int, message: Text }
+
+pub fn refuse(message: Str) -> never { fail BadLine { message } }
+
+// Passes on each line that isn't blank, without its comment, and adds its number to a failure.
+pub fn each_line(text: Str, handle: fn(Int, Str) fails BadLine) {
+  for index, whole in text.lines() {
+    (line, _) = whole.cut('#')
+    if line.is_blank() { continue }
+    line_number = index + 1
+    handle(line_number, line.trim()) catch e { fail Mistake { line_number, message: e.message } }
+  }
+}
+
+pub fn name(word: Str) -> Text {
+  if word.is_empty() or not word.bytes.all(c => c.is_letter() or c.is_digit() or c is '_' | '-') {
+    refuse("'{word}' isn't a name, which is made of ASCII letters, digits, _ and -")
+  }
+
+  word
+}
+
+// Reads a decimal number, or a hexadecimal one after 0x.
+pub fn number(word: Str) -> u64 {
+  value = if word.strip_prefix("0x") is some(digits) { hex(digits) } else { word.to_u64() }
+  value else refuse("'{word}' isn't a number from 0 to 0xffffffffffffffff")
+}
+
+pub fn hex(digits: Str) -> u64? {
+  if digits.is_empty() { return none }
+  var value = u64(0)
+  for digit in digits.bytes {
+    value = (try value.checked_mul(16)) | u64(try digit.to_digit(16))
+  }
+
+  value
+}
+
+pub fn width(word: Str) -> Width {
+  Width.all.first_where(each => word == "{each.bits()}")
+    else refuse("'{word}' isn't a width, which is 8, 16, 32 or 64")
+}
+
+test "numbers are decimal or hexadecimal, and fit in 64 bits" {
+  expect number("010") == 10 and number("0x1F") == 31
+  expect number("0xffffffffffffffff") == u64.max_value()
+  expect number(each("", "0x", "-1", "1f", "0x1g", "0x10000000000000000")) fails BadLine { .. }
+}
