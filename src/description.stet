@@ -1,6 +1,6 @@
 // Reads the engineer's description of a unit. README.md gives the format.
 import ./lanes { Lane, Permutation }
-import ./steps { AddressBit, Place, Step, Width }
+import ./steps { AddressBit, ByteCount, Place, Step, Width }
 import ./syntax { refuse }
 import ./wiring { ByteOrder, Wiring }
 
@@ -13,9 +13,20 @@ pub data Processor {
   bridges: List<Bridge>,  // from the processor to memory
 }
 
+// How a record's fields lie in memory.
+pub type Layout =
+  | ordered(ByteOrder)  // at their declared addresses, in this order
+  | like(Processor)     // wherever this processor's plain stores put them
+
+pub data Field { line_number: Int, address: u64, size: ByteCount }
+  where address <= u64.max_value() - u64(size - 1)
+
+pub data Record { base: u64, layout: Layout, fields: Map<Text, Field> = Map() }
+
 pub data Description {
   bridges: Map<Text, Wiring> = Map(),
   processors: Map<Text, Processor> = Map(),
+  records: Map<Text, Record> = Map(),
 }
 
 // Composes the processor's whole path to memory.
@@ -35,7 +46,7 @@ pub fn Processor.path(self) -> Wiring {
 }
 
 // The declaration that the lines being read belong to.
-type Section = outside | bridge(Text)
+type Section = outside | bridge(Text) | record(Text)
 
 pub fn parse(text: Str) -> Description {
   var description = Description {}, section = Section.outside
@@ -43,13 +54,15 @@ pub fn parse(text: Str) -> Description {
     words = line.words().list()
     match words[0] {
       "bridge" => section = :bridge(description.add_bridge(words))
+      "record" => section = :record(description.add_record(words))
       "processor" => {
         description.add_processor(line_number, words)
         section = :outside
       }
       else => match section {
         :bridge(name) => add_rule(edit description.bridges[name], line)
-        :outside => refuse("expected 'bridge' or 'processor'")
+        :record(name) => description.records[name].add_field(line_number, words)
+        :outside => refuse("expected 'bridge', 'processor' or 'record'")
       }
     }
   })
@@ -141,4 +154,38 @@ fn parse_order(word: Str) -> ByteOrder {
 fn Description.find_bridge(self, name: Str) -> Bridge {
   wiring = @bridges.get(name) else refuse("no bridge called '{name}' is described above")
   Bridge { name, wiring }
+}
+
+// Returns the record's name.
+fn Description.add_record(edit self, words: [Str]) -> Text {
+  layout: Layout = match words {
+    [_, _, "at", _, "like", owner] =>
+      :like(@processors.get(owner) else refuse("no processor called '{owner}' is described above"))
+    [_, _, "at", _, order] => :ordered(parse_order(order))
+    else => refuse("expected 'record NAME at ADDRESS', and then little, big or 'like PROCESSOR'")
+  }
+
+  name = syntax.name(words[1])
+  if @records.has(name) { refuse("there's already a record called {name}") }
+  @records[name] = Record { base: syntax.number(words[3]), layout }
+  name
+}
+
+fn Record.add_field(edit self, line_number: Int, words: [Str]) {
+  [kind, name, "at", offset] = words else refuse("expected 'TYPE NAME at OFFSET'")
+  size = parse_size(kind)
+  if @fields.has(name) { refuse("this record already has a field called {name}") }
+  address = @base.checked_add(syntax.number(offset)) else refuse(past_the_end)
+  if address > u64.max_value() - u64(size - 1) { refuse(past_the_end) }
+  @fields[syntax.name(name)] = Field { line_number, address, size }
+}
+
+const past_the_end = "the field runs past the end of the 64-bit address space"
+
+fn parse_size(word: Str) -> ByteCount {
+  for size in 1..=8 {
+    if word == "u{8 * size}" { return size }
+  }
+
+  refuse("'{word}' isn't a type, which is u8, u16, u24, u32, u40, u48, u56 or u64")
 }

@@ -48,3 +48,19 @@ test "a bad processor is refused" {
     == "3: no width is allowed all the way from p to memory"
   expect refusal("bridge a\nprocessor p big widths 8\n8: straight").starts_with("3: expected")
 }
+
+test "a bad record is refused" {
+  expect refusal("record r at 0").starts_with("1: expected 'record NAME at ADDRESS'")
+  expect refusal("record r at 0 like p") == "1: no processor called 'p' is described above"
+  expect refusal("record r at 0 big\nrecord r at 8 big") == "2: there's already a record called r"
+  expect refusal("record r at 0 big\nu8 x") == "2: expected 'TYPE NAME at OFFSET'"
+  expect refusal("record r at 0 big\nu12 x at 0").starts_with("2: 'u12' isn't a type")
+  expect refusal("record r at 0 big\nu8 x at 0\nu8 x at 1")
+    == "3: this record already has a field called x"
+}
+
+test "a field may end at the last address, but not after it" {
+  top = "record r at 0xfffffffffffffff8 big\n"
+  expect refusal(top + each("u64 x at 0", "u8 x at 7")) == "accepted"
+  expect refusal(top + each("u64 x at 1", "u8 x at 8")) == "2: {past_the_end}"
+}

@@ -1,0 +1,41 @@
+// Its bridge moves single bytes, but leaves wider accesses where they are.
+const lopsided = """
+  bridge odd
+    8: xor 3
+    16 32: straight
+  processor host big widths 8 16 32 via odd
+
+  """
+
+fn cells_of(records: Str) -> List<Cells> {
+  Memory.of(description.parse(lopsided + records)).fields.map(field => field.cells)
+}
+
+test "a little or big record lies at its declared addresses" {
+  expect cells_of("record r at 0x10 little\nu24 a at 1") == [[0x11, 0x12, 0x13]]
+  expect cells_of("record r at 0x10 big\nu24 a at 1\nu8 b at 0") == [[0x13, 0x12, 0x11], [0x10]]
+}
+
+test "a record that's like a processor lies where that processor's stores land" {
+  expect cells_of("record r at 0x10 like host\nu8 a at 0\nu32 b at 4")
+    == [[0x13], [0x17, 0x16, 0x15, 0x14]]
+}
+
+test "such a record needs fields that its processor can store plainly" {
+  field = each("u64 a at 0", "u24 a at 0", "u16 a at 1")
+  expect cells_of("record r at 0 like host\n{field}") fails Mistake { line_number: 6, .. }
+}
+
+test "fields that share a byte are refused, even in different records" {
+  expect cells_of("record r at 0 big\nu32 a at 0\nrecord s at 3 big\nu8 b at 0") fails Mistake {
+    line_number: 8,
+    message: "s.b and r.a would share the byte at 0x3",
+  }
+}
+
+test "so are fields that only collide beyond a bridge" {
+  expect cells_of("record r at 0 like host\nu8 a at 0\nu16 b at 2") fails Mistake {
+    line_number: 7,
+    message: "r.b and r.a would share the byte at 0x3",
+  }
+}
