@@ -18,3 +18,16 @@ processor engine  little widths 8 16 32
 processor gauges  big    widths 8 16 32    via munge
 processor display little widths 16 32 64   via mirror
 processor chimes  big    widths 32         via crossed
+
+# The gauges processor declares this one as a plain struct, so it lies where its stores land.
+record status at 0x100 like gauges
+  u32 distance at 0
+  u16 speed    at 4
+  u8  gear     at 6
+  u8  lamps    at 7
+
+# This one is packed, and has the same byte order in memory whoever writes it.
+record trip at 0x110 little
+  u8  number at 0
+  u24 fuel   at 1
+  u32 time   at 6

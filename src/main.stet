@@ -3,6 +3,7 @@ import cli
 import io
 import system
 import ./description { Description }
+import ./memory { Memory, PlacedField }
 import ./report { Viewer }
 import ./syntax
 
@@ -10,14 +11,24 @@ import ./syntax
 data Options { command: Command }
 
 type Command =
-  | paths(unit: cli.File, PathOptions)  // show each processor's permutation at each width
+  | paths(unit: cli.File, PathOptions)    // show each processor's permutation at each width
+  | layout(unit: cli.File, FieldOptions)  // show where each field appears to each processor
 
 data PathOptions {
   processor: List<Text>,  // only this processor
 }
 
+data FieldOptions {
+  processor: List<Text>,  // only this processor
+  record: List<Text>,     // only this record
+}
+
 Options is cli.Cli { command as "COMMAND" }
 PathOptions is cli.Cli { processor as "-p --processor NAME" }
+
+FieldOptions is cli.Cli {
+  processor as "-p --processor NAME", record as "-r --record NAME"
+}
 
 // Input that can't be used, with the message for the user.
 data Refusal { message: Text }
@@ -41,12 +52,37 @@ fn choose_viewers(unit: Description, names: [Text]) -> List<Viewer> {
     else fail Refusal { message: "there's no processor called {name}" }))
 }
 
+fn read_fields(file: cli.File, options: FieldOptions) -> (Memory, List<Viewer>) {
+  with_file(file, text => {
+    unit = description.parse(text)
+    for name in options.record {
+      if not unit.records.has(name) { fail Refusal { message: "there's no record called {name}" } }
+    }
+
+    memory = Memory.of(unit)
+    if memory.fields.is_empty() { fail Refusal { message: "no field is described" } }
+    (memory, choose_viewers(unit, options.processor))
+  })
+}
+
+fn FieldOptions.selects(self, field: PlacedField) -> Bool {
+  @record.is_empty() or @record.has(field.record)
+}
+
 // Each command checks all of its input before it prints anything.
 fn run(command: Command) {
   match command {
     :paths(file, options) => {
       viewers = with_file(file, text => choose_viewers(description.parse(text), options.processor))
       io.with_stdout(add => for viewer in viewers { add(report.path(viewer)) })
+    }
+    :layout(file, options) => {
+      (memory, viewers) = read_fields(file, options)
+      io.with_stdout(
+        add => for field in memory.fields {
+          if options.selects(field) { add(report.layout(field, viewers)) }
+        }
+      )
     }
   }
 }

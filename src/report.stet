@@ -1,7 +1,8 @@
 // The text that the commands print.
 import ./description { Processor }
 import ./lanes { line_size }
-import ./steps { Place }
+import ./memory { PlacedField }
+import ./steps { Place, Width }
 import ./wiring { Route, Spot, Wiring }
 
 // A processor with its composed path to memory.
@@ -30,5 +31,52 @@ fn counting_loads(route: Route) -> Text {
 
   text
 }
+
+// Shows where a field appears to each processor, at each of its widths.
+pub fn layout(field: PlacedField, viewers: [Viewer]) -> Text {
+  cells = field.cells.reversed().map(hex).join(" ")
+  var text =
+    "{field.name}: {type_name(field)} declared at {hex(field.address)}, in memory at {cells}\n"
+  name_width = viewers.map(viewer => viewer.name.size).max() else 0
+  for viewer in viewers {
+    for route in viewer.path.routes() {
+      pieces = appearance(route, field.cells)
+      text.add("  {viewer.name.pad_end(name_width)}  {width_label(route)}  {pieces}\n")
+    }
+  }
+
+  text
+}
+
+// Bytes that are next to each other, and in the same order, in both a field and an access.
+data Run { address: u64, high: Place, low: Place }
+
+// Lists the bits that make up a field, most significant first, as in "0x104[7:0]
+// 0x100[23:16,31:24]".
+fn appearance(route: Route, cells: [u64]) -> Text {
+  var runs = List<Run>()
+  for cell in reverse cells {
+    spot = route.locate(cell)
+    if edit runs.last() is some(run) and run.address == spot.address and run.low == spot.place + 1 {
+      run.low = spot.place
+    } else {
+      runs.push(Run { address: spot.address, high: spot.place, low: spot.place })
+    }
+  }
+
+  runs.chunks_by(run => run.address).map(together => bit_ranges(together, route.width)).join(" ")
+}
+
+// The runs are all in one access. If they're the whole of it, in order, this is just its address.
+fn bit_ranges(runs: [Run], width: Width) -> Text {
+  address = hex(runs[0].address)
+  if runs[0].high - runs[0].low + 1 == width.bytes { return address }
+  ranges = runs.map(run => "{8 * run.high + 7}:{8 * run.low}").join(",")
+  "{address}[{ranges}]"
+}
+
+fn type_name(field: PlacedField) -> Text { "u{8 * field.cells.size}" }
+
+fn hex(number: u64) -> Text { "0x{number.hex(1)}" }
 
 fn width_label(route: Route) -> Text { "{route.width.bits()}-bit".pad_start(6) }
