@@ -56,7 +56,12 @@ pub data Route { width: Width, lanes: Permutation }
 pub fn Wiring.route(self, width: Width) -> Route? { Route { width, lanes: try @at(width) } }
 
 // Narrowest first.
-pub fn Wiring.routes(self) -> List<Route> { Width.all.filter_map(width => @route(width)) }
+pub fn Wiring.routes(self) -> List<Route> {
+  claim every route in result { @route(route.width) == route }
+  claim result.is_empty() == Width.all.all(width => not @allows(width))
+
+  Width.all.filter_map(width => @route(width))
+}
 
 // One byte of the value that a processor loads from or stores to an address.
 pub data Spot { address: u64, place: Place }

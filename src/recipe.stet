@@ -1,0 +1,157 @@
+// Chooses the loads that read a field, and the stores that write it.
+import ./memory { Cells }
+import ./shuffle { ByteSet, Moves, Term }
+import ./steps { Place, Width }
+import ./wiring { Route, Spot, Wiring, is_aligned }
+
+pub type Direction = reading | writing
+
+// A load or a store. `places` says where in it each byte of the field is, if it's there.
+pub data Access { width: Width, address: u64, places: Moves }
+
+// Returns the accesses of a recipe, in order of address. A read takes as few as it can. A write
+// touches as few bytes outside its field as it can, and then takes as few as that allows.
+pub fn plan(path: Wiring, cells: Cells, direction: Direction) -> List<Access> {
+  require Width.all.any(width => path.allows(width))
+
+  claim every access in result { path.allows(access.width) }
+  claim every access in result { is_wired_to(access, path, cells) }
+  claim carry_all(result, cells.size)
+
+  // Each access lies wholly inside one access of each wider width. So the best recipe for the bytes
+  // in a wide access is either that access, or the best one that was found without it.
+  routes = path.routes()
+  var chosen = cover(routes[0], cells)
+  for route in routes[1..] {
+    invariant every access in chosen { is_wired_to(access, path, cells) }
+    invariant carry_all(chosen, cells.size)
+
+    for wide in cover(route, cells) {
+      invariant every access in chosen { is_wired_to(access, path, cells) }
+      invariant carry_all(chosen, cells.size)
+
+      widen_if_better(edit chosen, wide, direction)
+    }
+  }
+
+  chosen.sort_by(access => access.address)
+  chosen
+}
+
+// Puts a wide access in place of the narrower ones inside it, if that costs less.
+fn widen_if_better(edit chosen: List<Access>, wide: Access, direction: Direction) {
+  claim every access in chosen { access == wide or (old chosen).has(access) }
+  claim every size in 0..=8 {
+    if carry_all(old chosen, size) { carry_all(chosen, size) }
+  }
+
+  replaced = chosen.filter(narrow => wide.includes(narrow))
+  if cost([wide], direction) < cost(replaced, direction) {
+    chosen.retain(narrow => not wide.includes(narrow))
+    chosen.push(wide)
+  }
+}
+
+// The access is aligned, and each byte of the field that it carries is wired to that byte's cell.
+spec fn is_wired_to(access: Access, path: Wiring, cells: [u64]) -> Bool {
+  path.route(access.width) is some(route) and is_wired_by(access, route, cells)
+}
+
+spec fn is_wired_by(access: Access, route: Route, cells: [u64]) -> Bool {
+  access.width == route.width
+    and access.address % u64(access.width.bytes) == 0
+    and every byte in 0..8 {
+      if access.places[byte] is some(place) {
+        spot = Spot { address: access.address, place }
+        byte < cells.size and is_aligned(spot, route.width) and route.reach(spot) == cells[byte]
+      }
+    }
+}
+
+// Each of the field's first `size` bytes is in some access.
+spec fn carry_all(accesses: [Access], size: Int) -> Bool {
+  size <= 8 and every byte in 0..size {
+    any access in accesses { access.places[byte] is not none }
+  }
+}
+
+// Returns the accesses of one width that hold any of the field.
+fn cover(route: Route, cells: Cells) -> List<Access> {
+  claim every access in result { is_wired_by(access, route, cells) }
+  claim carry_all(result, cells.size)
+
+  var accesses = List<Access>()
+  for byte in 0..cells.size {
+    if not accesses.any(access => access.places[byte] is not none) {
+      accesses.push(access_to(route, cells, byte))
+    }
+  }
+
+  accesses
+}
+
+// Returns the access that holds one byte of the field, along with whatever others it holds.
+fn access_to(route: Route, cells: Cells, wanted: Size) -> Access {
+  require wanted < cells.size
+
+  claim is_wired_by(result, route, cells)
+  claim result.places[wanted] is not none
+
+  address = route.locate(cells[wanted]).address
+  var places: Moves = [none; 8]
+  for byte, cell in cells {
+    spot = route.locate(cell)
+    if spot.address == address { places[byte] = spot.place }
+  }
+
+  Access { width: route.width, address, places }
+}
+
+// Whether this carries every byte of the field that the other does.
+fn Access.includes(self, other: Access) -> Bool {
+  claim result == every byte in 0..8 { other.places[byte] is none or @places[byte] is not none }
+
+  for byte in 0..8 {
+    if other.places[byte] is not none and @places[byte] is none { return false }
+  }
+
+  true
+}
+
+// Lower is better. Costs add up part by part, and are compared in the order of their parts.
+fn cost(accesses: [Access], direction: Direction) -> (Int, Int, Int) {
+  spare = accesses.sum(access => access.spare_bytes().count_ones())
+  operations = accesses.sum(access => access.terms(direction).sum(term => 1 + term.operations()))
+  match direction {
+    :reading => (accesses.size, operations, spare)
+    :writing => (spare, accesses.size, operations)
+  }
+}
+
+// The bytes of the access that aren't the field's, and that a store has to put back as they were.
+pub fn Access.spare_bytes(self) -> ByteSet {
+  var spare = ByteSet((1 << @width.bytes) - 1)
+  for move in @places {
+    if move is some(place) { spare &= ~(u8(1) << place) }
+  }
+
+  spare
+}
+
+// For a read, these take what was loaded to the field's value. For a write, they take the value to
+// what's stored, and ignore any stray bits above the field's size.
+pub fn Access.terms(self, direction: Direction) -> List<Term> {
+  match direction {
+    :reading => shuffle.terms(inverse(@places), @width.bytes, 8)
+    :writing => shuffle.terms(@places, 8, @width.bytes)
+  }
+}
+
+fn inverse(moves: Moves) -> Moves {
+  var back: Moves = [none; 8]
+  for from, move in moves {
+    if move is some(to) { back[to] = Place(from) }
+  }
+
+  back
+}
