@@ -11,8 +11,9 @@ import ./syntax
 data Options { command: Command }
 
 type Command =
-  | paths(unit: cli.File, PathOptions)    // show each processor's permutation at each width
-  | layout(unit: cli.File, FieldOptions)  // show where each field appears to each processor
+  | paths(unit: cli.File, PathOptions)     // show each processor's permutation at each width
+  | layout(unit: cli.File, FieldOptions)   // show where each field appears to each processor
+  | recipes(unit: cli.File, FieldOptions)  // show how each processor reads and writes each field
 
 data PathOptions {
   processor: List<Text>,  // only this processor
@@ -81,6 +82,14 @@ fn run(command: Command) {
       io.with_stdout(
         add => for field in memory.fields {
           if options.selects(field) { add(report.layout(field, viewers)) }
+        }
+      )
+    }
+    :recipes(file, options) => {
+      (memory, viewers) = read_fields(file, options)
+      io.with_stdout(
+        add => for field in memory.fields {
+          if options.selects(field) { add(report.recipes(field, viewers, memory)) }
         }
       )
     }

@@ -58,6 +58,43 @@ test "layout shows the bits that hold each field, at each width" with scenarios 
   })
 }
 
+test "recipes swap, merge and split as each path needs" with scenarios {
+  with_tool(() => {
+    write_file(
+      "unit",
+      """
+        bridge crossed
+          32: swap-halves
+        processor a big widths 8 16
+        processor b little widths 8 32 via crossed
+        record r at 0 little
+          u32 x at 0
+          u8 y at 4
+          u8 z at 5
+        """,
+    )
+    expect run_command("recipes unit") == printed("""
+      r.x: u32
+        a  read   v = swap16(load16(0x0));
+        a  read   v |= swap16(load16(0x2)) << 16;
+        a  write  store16(0x0, swap16(v));
+        a  write  store16(0x2, swap32(v));
+        b  read   t = load32(0x0); v = (t >> 16) | ((t << 16) & 0xffff0000);
+        b  write  store32(0x0, ((v >> 16) & 0xffff) | (v << 16));
+      r.y: u8
+        a  read   v = load8(0x4);
+        a  write  store8(0x4, v);
+        b  read   v = (load32(0x4) >> 16) & 0xff;
+        b  write  store32(0x4, (load32(0x4) & 0xff00ffff) | ((v << 16) & 0xff0000));  // not atomic: rewrites r.z, unnamed bytes
+      r.z: u8
+        a  read   v = load8(0x5);
+        a  write  store8(0x5, v);
+        b  read   v = load32(0x4) >> 24;
+        b  write  store32(0x4, (load32(0x4) & 0xffffff) | (v << 24));  // not atomic: rewrites r.y, unnamed bytes
+      """)
+  })
+}
+
 test "input that can't be used is refused, and nothing is printed" with scenarios {
   with_tool(() => {
     expect run_command("paths x") == refused("\"x\": no such file or folder")

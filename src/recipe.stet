@@ -7,7 +7,7 @@ import ./wiring { Route, Spot, Wiring, is_aligned }
 pub type Direction = reading | writing
 
 // A load or a store. `places` says where in it each byte of the field is, if it's there.
-pub data Access { width: Width, address: u64, places: Moves }
+pub data Access { width: Width, address: u64, places: Moves } where address % u64(width.bytes) == 0
 
 // Returns the accesses of a recipe, in order of address. A read takes as few as it can. A write
 // touches as few bytes outside its field as it can, and then takes as few as that allows.
@@ -136,6 +136,19 @@ pub fn Access.spare_bytes(self) -> ByteSet {
   }
 
   spare
+}
+
+// The addresses in memory of the spare bytes.
+pub fn Access.spare_cells(self, path: Wiring) -> List<u64> {
+  route = path.route(@width) else panic("the access was planned for this path")
+  var cells = List<u64>()
+  for place in 0..@width.bytes {
+    if not @places.has(Place(place)) {
+      cells.push(route.reach(Spot { address: @address, place: Place(place) }))
+    }
+  }
+
+  cells
 }
 
 // For a read, these take what was loaded to the field's value. For a write, they take the value to

@@ -1,7 +1,9 @@
 // The text that the commands print.
 import ./description { Processor }
 import ./lanes { line_size }
-import ./memory { PlacedField }
+import ./memory { Memory, PlacedField }
+import ./recipe { Access }
+import ./shuffle
 import ./steps { Place, Width }
 import ./wiring { Route, Spot, Wiring }
 
@@ -37,7 +39,7 @@ pub fn layout(field: PlacedField, viewers: [Viewer]) -> Text {
   cells = field.cells.reversed().map(hex).join(" ")
   var text =
     "{field.name}: {type_name(field)} declared at {hex(field.address)}, in memory at {cells}\n"
-  name_width = viewers.map(viewer => viewer.name.size).max() else 0
+  name_width = longest_name(viewers)
   for viewer in viewers {
     for route in viewer.path.routes() {
       pieces = appearance(route, field.cells)
@@ -74,6 +76,62 @@ fn bit_ranges(runs: [Run], width: Width) -> Text {
   ranges = runs.map(run => "{8 * run.high + 7}:{8 * run.low}").join(",")
   "{address}[{ranges}]"
 }
+
+// Shows how each processor reads and writes a field, whose value is called v.
+pub fn recipes(field: PlacedField, viewers: [Viewer], memory: Memory) -> Text {
+  var text = "{field.name}: {type_name(field)}\n"
+  name_width = longest_name(viewers)
+  for viewer in viewers {
+    name = viewer.name.pad_end(name_width)
+    for index, access in recipe.plan(viewer.path, field.cells, :reading) {
+      text.add("  {name}  read   {load_statement(access, is_first: index == 0)}\n")
+    }
+
+    for access in recipe.plan(viewer.path, field.cells, :writing) {
+      text.add("  {name}  write  {store_statement(access)}{warning(access, viewer.path, memory)}\n")
+    }
+  }
+
+  text
+}
+
+// A value that's used more than once is kept in t, so that it's loaded only once.
+fn load_statement(access: Access, is_first: Bool) -> Text {
+  terms = access.terms(:reading)
+  assign = if is_first { "v =" } else { "v |=" }
+  if terms.size == 1 { return "{assign} {shuffle.expression(terms, load(access))};" }
+  "t = {load(access)}; {assign} {shuffle.expression(terms, "t")};"
+}
+
+fn store_statement(access: Access) -> Text {
+  terms = access.terms(:writing)
+  spare = access.spare_bytes()
+  value = if spare == 0 {
+    shuffle.expression(terms, "v")
+  } else {
+    merged = terms.map(term => term.text("v", is_operand: true)).join(" | ")
+    "({load(access)} & {hex(shuffle.mask_of(spare))}) | {merged}"
+  }
+
+  "store{access.width.bits()}({hex(access.address)}, {value});"
+}
+
+fn load(access: Access) -> Text { "load{access.width.bits()}({hex(access.address)})" }
+
+// A store that puts spare bytes back would undo another processor's write to them in between.
+fn warning(store: Access, path: Wiring, memory: Memory) -> Text {
+  if store.spare_bytes() == 0 { return "" }
+  var neighbors = List<Str>()
+  for cell in store.spare_cells(path).sorted() {
+    neighbors.push_unique(
+      if memory.owner(cell) is some(field) { field.name } else { "unnamed bytes" }
+    )
+  }
+
+  "  // not atomic: rewrites {neighbors.join(", ")}"
+}
+
+fn longest_name(viewers: [Viewer]) -> Size { viewers.map(viewer => viewer.name.size).max() else 0 }
 
 fn type_name(field: PlacedField) -> Text { "u{8 * field.cells.size}" }
 
