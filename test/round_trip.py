@@ -1,0 +1,142 @@
+#!/usr/bin/env python3
+"""Runs the recipes, exactly as they're printed, on a model of random units' hardware.
+
+It checks what paths and layout print against the same model.
+"""
+import random
+import re
+from collections import defaultdict
+from functools import partial
+
+from hardware import (WIDTHS, Path, bridge_lines, lanes, processor_line, random_bridge,
+                      random_widths, save)
+
+
+def random_unit(rng):
+    """Returns a description's lines, its paths by name, and the cells of each of its fields."""
+    bridges = {f"b{index}": random_bridge(rng) for index in range(4)}
+    lines, paths, fields = bridge_lines(bridges), {}, {}
+    while len(paths) < 4:
+        order, widths = rng.choice(["little", "big"]), random_widths(rng)
+        via = rng.choices(list(bridges), k=rng.randint(0, 3))
+        path = Path(order, widths, [bridges[name] for name in via])
+        if path.widths:
+            name = f"p{len(paths)}"
+            paths[name] = path
+            lines.append(processor_line(name, order, widths, via))
+
+    base = rng.choice([0, 0x1008, 2**64 - 64])
+    for record, layout in enumerate(["like p0", "little", "big"]):
+        lines.append(f"record r{record} at {base:#x} {layout}")
+        for field in range(5):
+            if layout == "like p0":
+                size = rng.choice(paths["p0"].widths) // 8
+                offset = rng.randrange(0, 64, size)
+                cells = paths["p0"].cells(8 * size, base + offset)
+            else:
+                size = rng.randint(1, 8)
+                offset = rng.randint(0, 64 - size)
+                cells = [base + offset + byte for byte in range(size)]
+                cells = cells[::-1] if layout == "big" else cells
+            if not any(cell in taken for taken in fields.values() for cell in cells):
+                fields[f"r{record}.f{field}"] = cells
+                lines.append(f"  u{8 * size} f{field} at {offset}")
+    return lines, paths, fields
+
+
+def sections(command):
+    """Returns the indented lines that a command prints under each heading."""
+    result = lanes(command, "unit")
+    assert result.returncode == 0, result.stderr
+    found = {}
+    for line in result.stdout.splitlines():
+        if line.startswith(" "):
+            body.append(line)
+        else:
+            body = found[line.split(":")[0]] = []
+    return found
+
+
+def swap(size, value):
+    return int.from_bytes((value % 256**size).to_bytes(size, "little"), "big")
+
+
+def run(statements, path, memory, value=None):
+    names = {"v": value}
+    for width in WIDTHS:
+        names[f"load{width}"] = partial(path.load, memory, width)
+        names[f"store{width}"] = partial(path.store, memory, width)
+        names[f"swap{width}"] = partial(swap, width // 8)
+    for statement in statements:
+        exec(statement.split("//")[0], names)
+    return names["v"] % 2**64
+
+
+def check_warning(statement, path, cells, fields):
+    width, address = re.match(r"store(\d+)\((\w+),", statement).groups()
+    owners = {cell: name for name, taken in fields.items() for cell in taken}
+    spare = set(path.cells(int(width), int(address, 16))) - set(cells)
+    _, warned, names = statement.partition("// not atomic: rewrites ")
+    assert set(names.split(", ") if warned else []) == {
+        owners.get(cell, "unnamed bytes") for cell in spare}, statement
+
+
+def check_recipes(rng, paths, fields):
+    printed = sections("recipes")
+    assert list(printed) == list(fields)
+    memory = {cell // 16 * 16 + lane: rng.randrange(256)
+              for cells in fields.values() for cell in cells for lane in range(16)}
+    for field, cells in fields.items():
+        recipes = defaultdict(list)
+        for line in printed[field]:
+            processor, direction, statement = line.split(None, 2)
+            recipes[processor, direction].append(statement)
+        for writer, path in paths.items():
+            # The value has stray bits above the field's size, which mustn't be stored.
+            value = rng.getrandbits(64)
+            expected = {**memory, **dict(zip(cells, value.to_bytes(8, "little")))}
+            run(recipes[writer, "write"], path, memory, value)
+            assert memory == expected, f"{writer} wrote {field} wrongly"
+            for statement in recipes[writer, "write"]:
+                check_warning(statement, path, cells, fields)
+            for reader in paths:
+                found = run(recipes[reader, "read"], paths[reader], memory)
+                assert found == value % 256**len(cells), f"{reader} read {field} wrongly"
+
+
+def check_layout(paths, fields):
+    printed = sections("layout")
+    for field, cells in fields.items():
+        views = [(name, width) for name in paths for width in paths[name].widths]
+        assert len(printed[field]) == len(views)
+        for (name, width), line in zip(views, printed[field]):
+            assert line.split()[:2] == [name, f"{width}-bit"], line
+            found = []
+            for address, ranges in re.findall(r"(0x\w+)(?:\[(.*?)\])?", line):
+                reached = paths[name].cells(width, int(address, 16))
+                for bits in (ranges or f"{width - 1}:0").split(","):
+                    high, low = map(int, bits.split(":"))
+                    found += reached[low // 8:high // 8 + 1][::-1]
+            assert found == cells[::-1], f"{field}: {line}"
+
+
+def check_paths(paths):
+    printed = sections("paths")
+    for name, path in paths.items():
+        assert [line.split() for line in printed[name]] == [
+            [f"{width}-bit"] + [f"{path.load(range(16), width, address):0{width // 4}x}"
+                                for address in range(0, 16, width // 8)]
+            for width in path.widths], name
+
+
+for seed in range(300):
+    rng = random.Random(seed)
+    lines, paths, fields = random_unit(rng)
+    save("unit", lines)
+    try:
+        check_paths(paths)
+        check_layout(paths, fields)
+        check_recipes(rng, paths, fields)
+    except Exception:
+        print(f"With seed {seed}:", *lines, sep="\n")
+        raise
