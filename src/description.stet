@@ -6,11 +6,14 @@ import ./wiring { ByteOrder, Wiring }
 
 pub data Bridge { name: Text, wiring: Wiring }
 
+// The bridges that may be at one point of a path. If that's known, there's only one.
+pub type Candidates = List<Bridge> where it.size > 0
+
 pub data Processor {
   name: Text,
   line_number: Int,
   wiring: Wiring,
-  bridges: List<Bridge>,  // from the processor to memory
+  stages: List<Candidates>,  // from the processor to memory
 }
 
 // How a record's fields lie in memory.
@@ -29,17 +32,28 @@ pub data Description {
   records: Map<Text, Record> = Map(),
 }
 
-// Composes the processor's whole path to memory.
+// Composes the processor's path to memory, with the candidate at each stage that `choices` gives.
+pub fn Processor.path_with(self, choices: [Size]) -> Wiring {
+  require choices.size == @stages.size
+
+  var path = @wiring
+  for stage, candidates in @stages { path = path.then(candidates[choices[stage]].wiring) }
+  path
+}
+
+// Composes the processor's path, which has to be known and usable.
 pub fn Processor.path(self) -> Wiring {
   claim if succeeds { Width.all.any(width => result.allows(width)) }
 
-  var path = @wiring
-  for bridge in @bridges { path = path.then(bridge.wiring) }
+  if @stages.any(candidates => candidates.size > 1) {
+    message = "the path of {@name} still has candidates. Find its wiring with 'lanes identify'"
+    fail syntax.Mistake { line_number: @line_number, message }
+  }
+
+  path = @path_with(List.filled(@stages.size, Size(0)))
   if not Width.all.any(width => path.allows(width)) {
-    fail syntax.Mistake {
-      line_number: @line_number,
-      message: "no width is allowed all the way from {@name} to memory",
-    }
+    message = "no width is allowed all the way from {@name} to memory"
+    fail syntax.Mistake { line_number: @line_number, message }
   }
 
   path
@@ -143,7 +157,7 @@ fn Description.add_processor(edit self, line_number: Int, words: [Str]) {
     name: syntax.name(name),
     line_number,
     wiring: Wiring.of_processor(parse_order(order), parse_widths(rest[..via])),
-    bridges: rest[min(via + 1, rest.size)..].map(word => @find_bridge(word)),
+    stages: rest[min(via + 1, rest.size)..].map(word => @parse_candidates(word)),
   }
 }
 
@@ -151,9 +165,18 @@ fn parse_order(word: Str) -> ByteOrder {
   ByteOrder.from_name(word) else refuse("'{word}' isn't a byte order, which is little or big")
 }
 
-fn Description.find_bridge(self, name: Str) -> Bridge {
-  wiring = @bridges.get(name) else refuse("no bridge called '{name}' is described above")
-  Bridge { name, wiring }
+// Reads a word such as "mirror|munge".
+fn Description.parse_candidates(self, word: Str) -> Candidates {
+  var names = Set<Text>()
+  word.split('|').map(name => {
+    if name.is_empty() {
+      refuse("expected a bridge on each side of '|', with no spaces")
+    }
+
+    if not names.add(name) { refuse("{name} is a candidate twice in '{word}'") }
+    wiring = @bridges.get(name) else refuse("no bridge called '{name}' is described above")
+    Bridge { name, wiring }
+  })
 }
 
 // Returns the record's name.

@@ -64,3 +64,21 @@ test "a field may end at the last address, but not after it" {
   expect refusal(top + each("u64 x at 0", "u8 x at 7")) == "accepted"
   expect refusal(top + each("u64 x at 1", "u8 x at 8")) == "2: {past_the_end}"
 }
+
+const two_bridges = "bridge a\n8: xor 1\nbridge b\n8: xor 2\nprocessor p big widths 8 via "
+
+test "a stage may have several candidates" {
+  processor = parse(two_bridges + "a|b a").processors["p"]
+  expect processor.path_with([0, 0]).at(:bits8) is some(lanes) and lanes.forward[0] == 0
+  expect processor.path_with([1, 0]).at(:bits8) is some(other) and other.forward[0] == 3
+}
+
+test "but then the path can't be used until one is chosen" {
+  expect refusal(two_bridges + "a a|b").starts_with("5: the path of p still has candidates")
+}
+
+test "bad candidates are refused" {
+  expect refusal(two_bridges + "a|b|a") == "5: a is a candidate twice in 'a|b|a'"
+  expect refusal(two_bridges + "a | b")
+    == "5: expected a bridge on each side of '|', with no spaces"
+}
