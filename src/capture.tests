@@ -1,0 +1,41 @@
+const start = "processor p\nmemory 0x10 aa bb aa 00 00 00 00 00 00 00 00 00 00 00 00 cc\n"
+
+fn read(text: Str) -> Evidence {
+  parse(text, description.parse("processor p big widths 8 16")).evidence
+}
+
+fn sources(text: Str, width: Width) -> Sources {
+  read(text).by_width[Int(width)] else panic("it was used")
+}
+
+fn refusal(text: Str) -> Text {
+  _ = read(text) catch e { return "{e.line_number}: {e.message}" }
+  "accepted"
+}
+
+test "each byte of a load could have come from any lane that holds it" {
+  text = start + "load16 0x12 = 0xccaa"
+  expect sources(text, :bits16)[..5] == [any_lane, any_lane, 0b101, 1 << 15, any_lane]
+  expect read(text).by_width[Int(Width.bits8)] is none
+}
+
+test "a load sees the latest memory above it, and every load of a lane counts" {
+  expect sources(start + "load8 0x10 = 0xaa\nmemory 0x12 dd\nload8 0x10 = 0xdd", :bits8)[0] == 0b100
+  expect sources(start + "load8 0x10 = 0xaa\nload8 0x10 = 0xbb", :bits8)[0] == 0
+}
+
+test "a bad capture is refused" {
+  expect refusal("") == "1: the capture has no loads"
+  expect refusal(start) == "2: the capture has no loads"
+  expect refusal("processor q") == "1: there's no processor called q"
+  expect refusal("load8 0 = 0") == "1: expected 'processor NAME' before the first load"
+  expect refusal(start + "processor p") == "3: a capture is from only one processor"
+  expect refusal(start + "store8 0x10 = 1").starts_with("3: expected 'processor NAME', ")
+  expect refusal(start + "memory 0 100").starts_with("3: '100' isn't a byte")
+  expect refusal(start + "memory 0xffffffffffffffff 00 01").starts_with("3: the bytes run past")
+  expect refusal(start + "load32 0x10 = 0") == "3: p has no 32-bit loads"
+  expect refusal(start + "load16 0x11 = 0") == "3: the address isn't a multiple of 2"
+  expect refusal(start + "load8 0x10 = 256") == "3: the value doesn't fit in 8 bits"
+  expect refusal(start + "memory 0x20 01\nload8 0x20 = 1")
+    == "4: the memory lines above have to give all 16 bytes from 0x20"
+}
