@@ -3,7 +3,7 @@ import ./description { Description, Processor }
 import ./lanes { line_size }
 import ./steps { Width }
 import ./syntax { refuse }
-import ./wiring { line_of }
+import ./wiring { Wiring, line_of }
 
 // Bit n is set if lane n is included.
 pub type LaneSet = u16
@@ -15,6 +15,11 @@ pub const any_lane: LaneSet = 0xffff
 
 // However many loads there were, this is all that they show. A width that none used has no entry.
 pub data Evidence { by_width: [Sources?; 4] = [none; 4] }
+
+// A stage that doesn't allow the width of some load can't have been on its path.
+pub fn Evidence.is_carried_by(self, stage: Wiring) -> Bool {
+  Width.all.all(width => @by_width[Int(width)] is none or stage.allows(width))
+}
 
 pub data Capture { processor: Processor, evidence: Evidence }
 
