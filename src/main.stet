@@ -2,18 +2,21 @@
 import cli
 import io
 import system
+import ./capture { Capture }
 import ./description { Description }
 import ./memory { Memory, PlacedField }
 import ./report { Viewer }
+import ./search
 import ./syntax
 
 // Works out how shared memory appears to processors whose bridges move bytes around.
 data Options { command: Command }
 
 type Command =
-  | paths(unit: cli.File, PathOptions)     // show each processor's permutation at each width
-  | layout(unit: cli.File, FieldOptions)   // show where each field appears to each processor
+  | paths(unit: cli.File, PathOptions)  // show each processor's permutation at each width
+  | layout(unit: cli.File, FieldOptions)  // show where each field appears to each processor
   | recipes(unit: cli.File, FieldOptions)  // show how each processor reads and writes each field
+  | identify(unit: cli.File, capture: cli.File)  // list the wirings that explain a test pattern
 
 data PathOptions {
   processor: List<Text>,  // only this processor
@@ -70,8 +73,22 @@ fn FieldOptions.selects(self, field: PlacedField) -> Bool {
   @record.is_empty() or @record.has(field.record)
 }
 
-// Each command checks all of its input before it prints anything.
-fn run(command: Command) {
+fn identify(captured: Capture) -> u8 {
+  var has_match = false
+  io.with_stdout(add => search.each_match(captured.processor, captured.evidence, choices => {
+    has_match = true
+    add(report.choice(captured.processor, choices))
+  }))
+
+  if has_match {
+    0
+  } else {
+    io.report(1, "lanes: none of the candidates explains the capture")
+  }
+}
+
+// Returns the exit code. Each command checks all of its input before it prints anything.
+fn run(command: Command) -> u8 {
   match command {
     :paths(file, options) => {
       viewers = with_file(file, text => choose_viewers(description.parse(text), options.processor))
@@ -93,17 +110,21 @@ fn run(command: Command) {
         }
       )
     }
+    :identify(unit_file, capture_file) => {
+      unit = with_file(unit_file, text => description.parse(text))
+      return identify(with_file(capture_file, text => capture.parse(text, unit)))
+    }
   }
+
+  0
 }
 
 fn main() -> u8 {
   options = cli.read<Options>("lanes") catch e { return cli.report(e) }
   run(options.command) catch failure {
-    return match failure {
+    match failure {
       Refusal(refusal) => io.report(2, "lanes: {system.unquoted_line(refusal.message)}")
       io.Error(e) => io.report(3, "lanes: the output is incomplete: {e}")
     }
   }
-
-  0
 }

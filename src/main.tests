@@ -2,9 +2,12 @@
 import server/scenarios { CommandResult, run_command, start_command, write_file }
 
 const dashboard: [u8] = embed "../examples/dashboard.unit"
+const prototype: [u8] = embed "../examples/prototype.unit"
+const radio: [u8] = embed "../examples/radio.capture"
 
 fn with_tool(scene: fn()) {
-  scenarios.run(main, autostart: false, files: [("dashboard", dashboard)], scene)
+  files = [("dashboard", dashboard), ("prototype", prototype), ("radio", radio)]
+  scenarios.run(main, autostart: false, files: files, scene)
 }
 
 fn printed(lines: Str) -> CommandResult { CommandResult { stdout: "{lines}\n" } }
@@ -95,11 +98,30 @@ test "recipes swap, merge and split as each path needs" with scenarios {
   })
 }
 
+test "identify lists every wiring that explains a capture" with scenarios {
+  with_tool(() => {
+    expect run_command("identify prototype radio")
+      == printed("radio via plain flipped\nradio via munge mirror")
+
+    // No wiring moves the byte at 0x204 and leaves the one at 0x200.
+    write_file("more", concat([radio, "load8 0x200 = 0xa0"]))
+    expect run_command("identify prototype more") == CommandResult {
+      exit_code: 1,
+      stderr: "lanes: none of the candidates explains the capture\n",
+    }
+  })
+}
+
 test "input that can't be used is refused, and nothing is printed" with scenarios {
   with_tool(() => {
     expect run_command("paths x") == refused("\"x\": no such file or folder")
     expect run_command("paths dashboard -p radio") == refused("there's no processor called radio")
     expect run_command("layout dashboard -r radio") == refused("there's no record called radio")
+    expect run_command("identify dashboard radio")
+      == refused("radio:2: there's no processor called radio")
+    expect run_command("paths prototype") == refused(
+      "prototype:20: the path of radio still has candidates. Find its wiring with 'lanes identify'"
+    )
     write_file("empty", "")
     expect run_command("layout empty") == refused("no field is described")
     expect run_command("paths empty") == refused("no processor is described")

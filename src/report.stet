@@ -131,6 +131,14 @@ fn warning(store: Access, path: Wiring, memory: Memory) -> Text {
   "  // not atomic: rewrites {neighbors.join(", ")}"
 }
 
+// Names the chosen bridges, as they'd be written in the processor's line of the description.
+pub fn choice(processor: Processor, choices: [Size]) -> Text {
+  if choices.is_empty() { return "{processor.name}\n" }
+  var text = "{processor.name} via"
+  for stage, chosen in choices { text.add(" {processor.stages[stage][chosen].name}") }
+  text + "\n"
+}
+
 fn longest_name(viewers: [Viewer]) -> Size { viewers.map(viewer => viewer.name.size).max() else 0 }
 
 fn type_name(field: PlacedField) -> Text { "u{8 * field.cells.size}" }

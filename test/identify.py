@@ -1,0 +1,56 @@
+#!/usr/bin/env python3
+"""Captures patterns on a model of random hardware, and replays them on every candidate wiring."""
+import itertools
+import random
+
+from hardware import Path, bridge_lines, lanes, processor_line, random_bridge, random_widths, save
+
+
+def random_loads(rng, path):
+    """Returns a capture's lines, and each of its loads with the memory that it saw."""
+    lines, loads = ["processor p"], []
+    for _ in range(rng.randint(1, 2)):
+        base = rng.choice([0, 0x100, 2**64 - 32])
+        pattern = rng.choices(range(rng.choice([2, 4, 256])), k=32)
+        memory = dict(enumerate(pattern, base))
+        lines.append(f"memory {base:#x} {bytes(pattern).hex(' ')}")
+        for _ in range(rng.randint(1, 3)):
+            width = rng.choice(path.widths)
+            address = base + rng.randrange(0, 32, width // 8)
+            misread_bit = rng.random() < 0.05
+            value = path.load(memory, width, address) ^ misread_bit
+            loads.append((memory, width, address, value))
+            lines.append(f"load{width} {address:#x} = {value:#x}")
+    return lines, loads
+
+
+def explains(path, loads):
+    return all(width in path.widths and path.load(memory, width, address) == value
+               for memory, width, address, value in loads)
+
+
+match_counts = set()
+for seed in range(500):
+    rng = random.Random(seed)
+    bridges = {f"b{index}": random_bridge(rng) for index in range(5)}
+    order, widths = rng.choice(["little", "big"]), random_widths(rng)
+    stages = [rng.sample(list(bridges), rng.randint(1, 4)) for _ in range(rng.randint(0, 4))]
+    paths = {names: Path(order, widths, [bridges[name] for name in names])
+             for names in itertools.product(*stages)}
+    usable = [path for path in paths.values() if path.widths]
+    if not usable:
+        continue
+
+    unit = bridge_lines(bridges) + [processor_line("p", order, widths, list(map("|".join, stages)))]
+    capture, loads = random_loads(rng, rng.choice(usable))
+    save("unit", unit)
+    save("capture", capture)
+    matches = [names for names, path in paths.items() if explains(path, loads)]
+    result = lanes("identify", "unit", "capture")
+    context = "\n".join([f"With seed {seed}:", *unit, *capture, result.stdout, result.stderr])
+    assert result.stdout.splitlines() == [
+        " ".join(["p", "via", *names]) if names else "p" for names in matches], context
+    assert result.returncode == (0 if matches else 1), context
+    match_counts.add(len(matches))
+
+assert {0, 1, 2, 10} <= match_counts, "the captures should match none, one and many"
