@@ -2,6 +2,7 @@
 import cli
 import io
 import system
+import ./ambiguity
 import ./capture { Capture }
 import ./description { Description }
 import ./memory { Memory, PlacedField }
@@ -74,17 +75,28 @@ fn FieldOptions.selects(self, field: PlacedField) -> Bool {
 }
 
 fn identify(captured: Capture) -> u8 {
-  var has_match = false
-  io.with_stdout(add => search.each_match(captured.processor, captured.evidence, choices => {
-    has_match = true
-    add(report.choice(captured.processor, choices))
+  processor = captured.processor
+  var matches = ambiguity.Matches.new()
+  io.with_stdout(add => search.each_match(processor, captured.evidence, choices => {
+    matches.add(() => processor.path_with(choices))
+    add(report.choice(processor, choices))
   }))
 
-  if has_match {
-    0
-  } else {
-    io.report(1, "lanes: none of the candidates explains the capture")
+  match matches.verdict {
+    :no_match => say(1, "none of the candidates explains the capture")
+    :one_match => 0
+    :all_alike => say(0, "these wirings all move bytes alike, so no capture can tell them apart")
+    :differ_in_width(width) => say(0, "only some of these allow {width.bits()}-bit accesses")
+    :differ_in_load(width, offset) => say(
+      0,
+      "to rule some out, capture a load{width.bits()} at offset {offset} of 16 different bytes",
+    )
   }
+}
+
+// Prints a message on standard error, and returns the exit code.
+fn say(exit_code: u8, message: Str) -> u8 {
+  io.report(exit_code, "lanes: {system.unquoted_line(message)}")
 }
 
 // Returns the exit code. Each command checks all of its input before it prints anything.
@@ -123,8 +135,8 @@ fn main() -> u8 {
   options = cli.read<Options>("lanes") catch e { return cli.report(e) }
   run(options.command) catch failure {
     match failure {
-      Refusal(refusal) => io.report(2, "lanes: {system.unquoted_line(refusal.message)}")
-      io.Error(e) => io.report(3, "lanes: the output is incomplete: {e}")
+      Refusal(refusal) => say(2, refusal.message)
+      io.Error(e) => say(3, "the output is incomplete: {e}")
     }
   }
 }

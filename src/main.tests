@@ -100,8 +100,17 @@ test "recipes swap, merge and split as each path needs" with scenarios {
 
 test "identify lists every wiring that explains a capture" with scenarios {
   with_tool(() => {
-    expect run_command("identify prototype radio")
-      == printed("radio via plain flipped\nradio via munge mirror")
+    expect run_command("identify prototype radio") == CommandResult {
+      stdout: "radio via plain flipped\nradio via munge mirror\n",
+      stderr: "lanes: these wirings all move bytes alike, so no capture can tell them apart\n",
+    }
+
+    write_file("less", "processor radio\nmemory 0{" 00".repeat(15)} 01\nload8 15 = 1")
+    expect run_command("identify prototype less") == CommandResult {
+      stdout: "radio via plain plain\nradio via plain mirror\nradio via munge flipped\n"
+        + "radio via mirror plain\nradio via mirror mirror\n",
+      stderr: "lanes: to rule some out, capture a load16 at offset 0 of 16 different bytes\n",
+    }
 
     // No wiring moves the byte at 0x204 and leaves the one at 0x200.
     write_file("more", concat([radio, "load8 0x200 = 0xa0"]))
