@@ -36,6 +36,7 @@ pub fn each_match<E>(
   }
 
   var stages = processor.stages.map(candidates => Stage.of(candidates, evidence))
+  if stages.any(stage => stage.options.is_empty()) { return }
   var choices = List.filled(stages.size, Size(0)), depth = 0
   stages[0].enter(start)
   loop {

@@ -1,0 +1,69 @@
+#!/usr/bin/env python3
+"""Runs each command on input that's far larger than a real unit's, and prints the times."""
+import random
+import time
+
+from hardware import WIDTHS, Path, bridge_lines, lanes, processor_line, random_step, save
+
+rng = random.Random(1)
+
+
+def timed(label, *arguments):
+    start = time.monotonic()
+    result = lanes(*arguments)
+    print(f"{label}: {time.monotonic() - start:.2f} s")
+    assert result.returncode == 0, result.stderr
+    return result.stdout
+
+
+def capture_lines(path, line_count):
+    lines = ["processor p"]
+    for base in range(0, 16 * line_count, 16):
+        pattern = rng.sample(range(256), 16)
+        memory = dict(enumerate(pattern, base))
+        lines.append(f"memory {base} {bytes(pattern).hex(' ')}")
+        for width in WIDTHS:
+            for address in range(base, base + 16, width // 8):
+                lines.append(f"load{width} {address} = {path.load(memory, width, address)}")
+    return lines
+
+
+def check_identify(label, bridges, stages, truth, line_count):
+    via = ["|".join(stage) for stage in stages]
+    save("unit", bridge_lines(bridges) + [processor_line("p", "big", WIDTHS, via)])
+    path = Path("big", WIDTHS, [bridges[name] for name in truth])
+    save("capture", capture_lines(path, line_count))
+    found = timed(label, "identify", "unit", "capture").splitlines()
+    assert f"p via {' '.join(truth)}" in found
+
+
+bridges = {f"b{index}": {width: [random_step(rng, width) for _ in range(3)] for width in WIDTHS}
+           for index in range(10)}
+names = list(bridges)
+
+lines = bridge_lines(bridges)
+for index in range(8):
+    lines.append(processor_line(f"p{index}", "big", WIDTHS[index % 4:], rng.choices(names, k=5)))
+for record in range(200):
+    lines.append(f"record r{record} at {record * 1024} little")
+    lines += [f"  u{8 * rng.randint(1, 8)} f{field} at {9 * field}" for field in range(100)]
+save("unit", lines)
+assert timed("paths", "paths", "unit").count("\n") == 8 + 20
+assert timed("layout of 20,000 fields", "layout", "unit").count("\n") == 20_000 * (1 + 20)
+assert timed("their recipes", "recipes", "unit").count(" read   ") >= 20_000 * 8
+
+check_identify("30,000 loads", bridges, [names] * 2, names[:2], 1000)
+check_identify("100 million unrelated wirings", bridges, [names] * 8, rng.choices(names, k=8), 1)
+
+# The capture has address bit 3 flipped, which no mix of these bridges does.
+flips = {f"x{index}": {width: [f"xor {rng.randrange(0, 8, width // 8)}"] for width in WIDTHS}
+         for index in range(10)}
+save("unit", bridge_lines(flips) + [processor_line("p", "big", WIDTHS, ["|".join(flips)] * 30)])
+save("capture", capture_lines(Path("big", WIDTHS, [{width: ["xor 8"] for width in WIDTHS}]), 1))
+result = lanes("identify", "unit", "capture")
+assert (result.returncode, result.stdout) == (1, ""), "none of 10^30 wirings should match"
+
+# Nothing gets past the last stage, so the choices before it needn't be tried.
+via = ["|".join(names)] * 30 + ["cut"]
+save("unit", bridge_lines({**bridges, "cut": {}}) + [processor_line("p", "big", WIDTHS, via)])
+assert lanes("identify", "unit", "capture").returncode == 1
