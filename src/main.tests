@@ -147,3 +147,40 @@ test "a reader that goes away ends the tool with 141" with scenarios {
     expect process.wait_for_exit(1m) == 141
   })
 }
+
+// Puts another word in place of one of a file's words, or cuts the file short there.
+fn damaged(file: [u8], position: u16, new_word: Str?) -> Text {
+  var words = file.utf8_lossy().split(' ').map(word => "{word}")
+  index = Int(position) % words.size
+  if new_word is some(word) { words[index] = word } else { words.truncate(index) }
+  words.join(" ")
+}
+
+// Words that mean something somewhere in a file, and numbers at the edges of their ranges.
+const awkward_words: List<Text> = [
+  "", "\n", "#", ":", "|", ",", "é", "0", "1", "15", "16", "64", "-1", "0x", "0xfffffffffffffff0",
+  "0xffffffffffffffff", "via", "like", "order", "bridge", "record", "processor", "u64", "u24",
+]
+
+test "damaged input gets an answer or a refusal, and never a panic" (position: u16, choice: u8?)
+    with scenarios {
+  word = choice.map(index => awkward_words[index % awkward_words.size])
+  with_tool(() => {
+    write_file("unit", damaged(dashboard, position, word))
+    write_file("candidates", damaged(prototype, position, word))
+    write_file("capture", damaged(radio, position, word))
+    for command in ["paths unit", "layout unit", "recipes unit"] {
+      result = run_command(command)
+      expect result.exit_code == if result.stdout.is_empty() { 2 } else { 0 }
+    }
+
+    for command in ["identify candidates radio", "identify prototype capture"] {
+      result = run_command(command)
+      expect if result.stdout.is_empty() {
+        result.exit_code is 1 | 2
+      } else {
+        result.exit_code == 0
+      }
+    }
+  })
+}
