@@ -1,7 +1,5 @@
 // Permutations of the byte lanes in a line, which is an aligned block of 16 bytes.
 
-import arrays
-
 pub const line_size = 16
 
 // A byte's position in its line.
@@ -45,7 +43,14 @@ pub fn Permutation.then(self, next: Permutation) -> Permutation {
   claim every lane in 0..line_size { result.forward[lane] == next.forward[@forward[lane]] }
 
   Permutation {
-    forward: arrays.map(@forward, lane => next.forward[lane]),
-    back: arrays.map(next.back, lane => @back[lane]),
+    forward: table_of(lane => next.forward[@forward[lane]]),
+    back: table_of(lane => @back[next.back[lane]]),
   }
+}
+
+// Lists the destination of each lane.
+pub inline fn table_of(destination: fn(Lane) -> Lane) -> [Lane; line_size] {
+  var table = in_order
+  for lane in 0..line_size { table[lane] = destination(Lane(lane)) }
+  table
 }

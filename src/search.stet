@@ -4,7 +4,6 @@
 // widths at once, so choices that begin alike share that work. Common bridges only flip lane
 // numbers, so many beginnings leave the bytes in the same places. Where one of those has led to no
 // match, the others are skipped.
-import arrays
 import ./capture { Evidence, LaneSet, any_lane }
 import ./description { Candidates, Processor }
 import ./lanes { line_size }
@@ -83,7 +82,13 @@ fn Probes.of(evidence: Evidence) -> Probes {
   // Spare room holds copies of a probe, so that bytes which don't matter can't tell two states
   // apart.
   known.grow_to(track_count, known.first() else (0, any_lane))
-  Probes { starts: arrays.filled_by(at => known[at].0), ends: arrays.filled_by(at => known[at].1) }
+  var probes = Probes { starts: [0; track_count], ends: [any_lane; track_count] }
+  for at, (start, ends) in known {
+    probes.starts[at] = start
+    probes.ends[at] = ends
+  }
+
+  probes
 }
 
 fn Probes.accept(self, tracks: Tracks) -> Bool {
@@ -124,7 +129,8 @@ fn Stage.enter(edit self, tracks: Tracks) {
 
 // The tracks of a width that isn't allowed stay where they are. No probe that matters is on them.
 fn table_of(wiring: Wiring) -> Tracks {
-  var table: Tracks = arrays.filled_by(track => Track(track))
+  var table: Tracks = [0; track_count]
+  for track in 0..track_count { table[track] = Track(track) }
   for route in wiring.routes() {
     first = Int(route.width) * line_size
     for lane, to in route.lanes.forward { table[first + lane] = Track(first + to) }

@@ -1,6 +1,5 @@
 // The things that a bridge can do to an access, each as a permutation of byte lanes.
-import arrays
-import ./lanes { Lane, Permutation, line_size }
+import ./lanes { Lane, Permutation }
 
 pub type ByteCount = Int where 1 <= it <= 8
 
@@ -65,20 +64,17 @@ fn swap_parts(part_size: Lane, width: Width) -> Permutation {
 fn reorder(places: [Place], width: Width) -> Permutation {
   size = width.bytes
   if places.size != size or places.any(place => place >= size) { fail Misfit.bad_order }
-  forward = each_lane(lane => Lane(lane - lane % size + places[lane % size]))
+  forward = lanes.table_of(lane => Lane(lane - lane % size + places[lane % size]))
   Permutation.of(forward) else fail Misfit.bad_order
 }
 
 fn flip(mask: Lane) -> Permutation {
-  Permutation.of(each_lane(lane => lane ^ mask)) else panic("flipping bits twice undoes it")
+  Permutation.of(lanes.table_of(lane => lane ^ mask)) else panic("flipping bits twice undoes it")
 }
 
 fn swap_bits(a: AddressBit, b: AddressBit) -> Permutation {
   both = u8((1 << a) | (1 << b))
-  forward = each_lane(lane => if (lane >> a) & 1 == (lane >> b) & 1 { lane } else { lane ^ both })
+  forward =
+    lanes.table_of(lane => if (lane >> a) & 1 == (lane >> b) & 1 { lane } else { lane ^ both })
   Permutation.of(forward) else panic("swapping bits twice undoes it")
-}
-
-fn each_lane(destination: fn(Lane) -> Lane) -> [Lane; line_size] {
-  arrays.map(Permutation.straight().forward, destination)
 }

@@ -1,3 +1,5 @@
+import ./lanes { line_size }
+
 // Returns the destination of each lane, as one hex digit.
 fn digits(permutation: Permutation) -> Text {
   permutation.forward.map(lane => Int(lane).hex(1)).join("")

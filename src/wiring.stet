@@ -1,5 +1,4 @@
 // What a processor, a bridge or a whole path does to the bytes of an access, at each width.
-import arrays
 import ./lanes { Permutation, line_size }
 import ./steps { Place, Width }
 
@@ -45,7 +44,12 @@ pub fn Wiring.then(self, next: Wiring) -> Wiring {
     }
   }
 
-  Wiring { by_width: arrays.filled_by(index => join(@by_width[index], next.by_width[index])) }
+  var joined = Wiring.new()
+  for index in 0..4 {
+    joined.by_width[index] = join(@by_width[index], next.by_width[index])
+  }
+
+  joined
 }
 
 fn join(near: Permutation?, far: Permutation?) -> Permutation? { (try near).then(try far) }
