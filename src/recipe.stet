@@ -12,7 +12,7 @@ pub data Access { width: Width, address: u64, places: Moves } where address % u6
 // Returns the accesses of a recipe, in order of address. A read takes as few as it can. A write
 // touches as few bytes outside its field as it can, and then takes as few as that allows.
 pub fn plan(path: Wiring, cells: Cells, direction: Direction) -> List<Access> {
-  require Width.all.any(width => path.allows(width))
+  proved require Width.all.any(width => path.allows(width))
 
   claim every access in result { path.allows(access.width) }
   claim every access in result { is_wired_to(access, path, cells) }
@@ -36,6 +36,37 @@ pub fn plan(path: Wiring, cells: Cells, direction: Direction) -> List<Access> {
 
   chosen.sort_by(access => access.address)
   chosen
+}
+
+// Whoever writes a field and whoever reads it, each byte that's loaded comes from the very cell
+// where that byte was stored, and no other byte of the value was stored there.
+pub proof fn reads_back(writer: Wiring, reader: Wiring, cells: Cells) {
+  require Width.all.any(width => writer.allows(width)), Width.all.any(width => reader.allows(width))
+  require every a in 0..cells.size {
+    every b in 0..a { cells[a] != cells[b] }
+  }
+
+  claim every store in plan(writer, cells, :writing) {
+    every load in plan(reader, cells, :reading) { meet(store, writer, load, reader) }
+  }
+}
+
+spec fn meet(store: Access, writer: Wiring, load: Access, reader: Wiring) -> Bool {
+  every stored in 0..8 {
+    every loaded in 0..8 {
+      if cell_of(store, writer, stored) is some(to)
+          and cell_of(load, reader, loaded) is some(from) {
+        (to == from) == (stored == loaded)
+      }
+    }
+  }
+}
+
+// Returns the cell that an access moves one byte of the field to or from, if it carries that byte.
+spec fn cell_of(access: Access, path: Wiring, byte: Int) -> u64? {
+  route = try path.route(access.width)
+  spot = Spot { address: access.address, place: try (try access.places.get(byte)) }
+  if is_aligned(spot, route.width) { route.reach(spot) } else { none }
 }
 
 // Puts a wide access in place of the narrower ones inside it, if that costs less.

@@ -8,7 +8,8 @@ import ./steps { Place, Width }
 import ./wiring { Route, Spot, Wiring }
 
 // A processor with its composed path to memory.
-pub data Viewer { name: Text, path: Wiring }
+pub type Viewer { name: Text, path: Wiring }
+  claim Width.all.any(width => @path.allows(width))
 
 pub fn Viewer.of(processor: Processor) -> Viewer {
   Viewer { name: processor.name, path: processor.path() }
