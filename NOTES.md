@@ -17,4 +17,23 @@
 3. A recipe uses only aligned accesses, of widths that its path allows.
 4. No path loses or doubles a byte, and a field is shown where the hardware really delivers it.
 5. Every candidate wiring that explains a test pattern is listed, once, and no other is.
-6. A description that can't work is refused with its line number, and nothing is printed for it.
+6. A line that can't work is refused with its number, before anything is printed.
+
+## Other rules that a user would notice
+- Every processor addresses the same memory from 0, and addresses have 64 bits.
+- Two fields may not share a byte of memory, even if they're in different records. `layout` and
+  `recipes` check every record, whichever `-r` names.
+- A field of a `like` record has to be one aligned access that the processor's path allows.
+- A step that would misalign an access, or that has nothing to swap at its width, is refused.
+- `paths`, `layout` and `recipes` refuse a processor that still has candidates or whose path allows
+  no width, unless `-p` leaves it out. `layout` and `recipes` also refuse a record that's like it.
+- A write ignores any bits of `v` above the field's size.
+- A load in a recipe may take in bytes outside the field or the record, so recipes are for memory,
+  and not for registers that change when they're read.
+- Among reads with the fewest loads, one with few swaps, shifts and masks is chosen. That count
+  isn't always the lowest possible.
+- In a capture, a later `memory` line replaces the bytes of an earlier one for the loads below it.
+- A capture with no loads, or with a load that's misaligned or of a width that the processor lacks,
+  is refused. A candidate that lacks the width of some load is ruled out.
+- `identify` lists wirings in the order of the description's candidates, the last stage changing
+  fastest. If the processor has no bridges and the capture fits, it prints the name alone.
