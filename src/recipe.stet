@@ -26,12 +26,7 @@ pub fn plan(path: Wiring, cells: Cells, direction: Direction) -> List<Access> {
     invariant every access in chosen { is_wired_to(access, path, cells) }
     invariant carry_all(chosen, cells.size)
 
-    for wide in cover(route, cells) {
-      invariant every access in chosen { is_wired_to(access, path, cells) }
-      invariant carry_all(chosen, cells.size)
-
-      widen_if_better(edit chosen, wide, direction)
-    }
+    for wide in cover(route, cells) { widen_if_better(edit chosen, wide, direction) }
   }
 
   chosen.sort_by(access => access.address)
