@@ -32,25 +32,82 @@ pub data Description {
   records: Map<Text, Record> = Map(),
 }
 
+// Whether `choices` picks one of the candidates at each stage.
+pub spec fn Processor.is_choice(self, choices: [Size]) -> Bool {
+  choices.size == @stages.size
+    and every stage, candidates in @stages { choices[stage] < candidates.size }
+}
+
+// Follows one byte from the processor through its first `count` bridges, one at a time. This is the
+// lane where it comes out, or none if one of them doesn't allow the width.
+pub spec fn Processor.trace(self, choices: [Size], count: Int, width: Width, lane: Lane) -> Lane? {
+  if count <= 0 { return @wiring.exit(width, lane) }
+  bridge = try (try @stages.get(count - 1)).get(try choices.get(count - 1))
+  bridge.wiring.exit(width, try @trace(choices, count - 1, width, lane))
+}
+
+// Whether the path takes each byte where the processor and then each chosen bridge would take it.
+pub spec fn Processor.has_path(self, choices: [Size], path: Wiring) -> Bool {
+  every width: Width {
+    every lane: Lane {
+      path.exit(width, lane) == @trace(choices, @stages.size, width, lane)
+    }
+  }
+}
+
 // Composes the processor's path to memory, with the candidate at each stage that `choices` gives.
 pub fn Processor.path_with(self, choices: [Size]) -> Wiring {
   require choices.size == @stages.size
 
+  claim @is_choice(choices) and @has_path(choices, result)
+  claim every width: Width {
+    result.allows(width)
+      == (@wiring.allows(width)
+        and every stage, candidates in @stages { candidates[choices[stage]].wiring.allows(width) })
+  }
+
   var path = @wiring
-  for stage, candidates in @stages { path = path.then(candidates[choices[stage]].wiring) }
+  for stage, candidates in @stages {
+    invariant every width: Width {
+      every lane: Lane {
+        path.exit(width, lane) == @trace(choices, stage, width, lane)
+      }
+    }
+
+    path = path.then(candidates[choices[stage]].wiring)
+  }
+
   path
+}
+
+// Whether the processor has this width, and so does every bridge that may be on its path.
+pub spec fn Processor.carries(self, width: Width) -> Bool {
+  @wiring.allows(width) and every candidates in @stages {
+    every bridge in candidates { bridge.wiring.allows(width) }
+  }
+}
+
+// Whether the processor's bridges are all known, and this is the path through them.
+pub spec fn Processor.has_only_path(self, path: Wiring) -> Bool {
+  (every candidates in @stages { candidates.size == 1 })
+    and @has_path(@stages.map(_ => Size(0)), path)
+    and every width: Width { path.allows(width) == @carries(width) }
 }
 
 // Composes the processor's path, which has to be known and usable.
 pub fn Processor.path(self) -> Wiring {
   claim if succeeds { Width.all.any(width => result.allows(width)) }
+  claim if succeeds { @has_only_path(result) }
+  claim succeeds
+    == ((every candidates in @stages { candidates.size == 1 })
+      and any width in Width.all { @carries(width) })
 
   if @stages.any(candidates => candidates.size > 1) {
     message = "the path of {@name} still has candidates. Find its wiring with 'lanes identify'"
     fail syntax.Mistake { line_number: @line_number, message }
   }
 
-  path = @path_with(List.filled(@stages.size, Size(0)))
+  path = @path_with(@stages.map(_ => Size(0)))
   if not Width.all.any(width => path.allows(width)) {
     message = "no width is allowed all the way from {@name} to memory"
     fail syntax.Mistake { line_number: @line_number, message }

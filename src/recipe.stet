@@ -1,4 +1,5 @@
 // Chooses the loads that read a field, and the stores that write it.
+import ./description { Processor }
 import ./memory { Cells }
 import ./shuffle { ByteSet, Moves, Term }
 import ./steps { Place, Width }
@@ -31,6 +32,13 @@ pub fn plan(path: Wiring, cells: Cells, direction: Direction) -> List<Access> {
 
   chosen.sort_by(access => access.address)
   chosen
+}
+
+// A recipe only uses widths that its processor has, and that every one of its bridges has.
+pub proof fn widths_are_carried(processor: Processor, cells: Cells, direction: Direction) {
+  claim if processor.path() returns path {
+    every access in plan(path, cells, direction) { processor.carries(access.width) }
+  }
 }
 
 // Whoever writes a field and whoever reads it, each byte that's loaded comes from the very cell

@@ -8,10 +8,14 @@ import ./steps { Place, Width }
 import ./wiring { Route, Spot, Wiring }
 
 // A processor with its composed path to memory.
-pub type Viewer { name: Text, path: Wiring }
+pub type Viewer { pub readonly name: Text, pub readonly path: Wiring }
   claim Width.all.any(width => @path.allows(width))
 
 pub fn Viewer.of(processor: Processor) -> Viewer {
+  claim if succeeds {
+    result.name == processor.name and processor.has_only_path(result.path)
+  }
+
   Viewer { name: processor.name, path: processor.path() }
 }
 

@@ -1,5 +1,5 @@
 // What a processor, a bridge or a whole path does to the bytes of an access, at each width.
-import ./lanes { Permutation, line_size }
+import ./lanes { Lane, Permutation, line_size }
 import ./steps { Place, Width }
 
 pub type ByteOrder = little | big
@@ -31,6 +31,9 @@ pub fn Wiring.allow(edit self, width: Width, lanes: Permutation) { @by_width[Int
 pub fn Wiring.at(self, width: Width) -> Permutation? { @by_width[Int(width)] }
 
 pub fn Wiring.allows(self, width: Width) -> Bool { @at(width) is not none }
+
+// The lane where a byte comes out, or none if the width isn't allowed.
+pub spec fn Wiring.exit(self, width: Width, lane: Lane) -> Lane? { (try @at(width)).forward[lane] }
 
 // Returns the wiring of this stage followed by `next`, which is nearer to memory.
 pub fn Wiring.then(self, next: Wiring) -> Wiring {
