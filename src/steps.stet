@@ -1,5 +1,5 @@
 // The things that a bridge can do to an access, each as a permutation of byte lanes.
-import ./lanes { Lane, Permutation }
+import ./lanes { Lane, Permutation, line_size }
 
 pub type ByteCount = Int where 1 <= it <= 8
 
@@ -34,8 +34,36 @@ pub table Misfit | message: Str {
   bad_order      | "it has to name each byte of the access once, counting from 0"
 }
 
-// Every step takes an aligned access to an aligned access.
+// Where README.md says that a step sends the byte at some position of the access at `address`.
+spec fn Step.destination(self, address: Int, position: Int, size: Int) -> Int {
+  match self {
+    :straight => address + position
+    :reverse => address + size - 1 - position
+    :swap_bytes => address + if position % 2 < 1 { position + 1 } else { position - 1 }
+    :swap_halves => address + if position % 4 < 2 { position + 2 } else { position - 2 }
+    :swap_words => address + if position < 4 { position + 4 } else { position - 4 }
+    :order(places) => address + (places.get(position) else 0)
+    :xor(mask) => (u8.wrap(address) ^ mask) + position
+    :swap_address_bits(a, b) =>
+      address + ((address >> a) % 2 - (address >> b) % 2) * ((1 << b) - (1 << a)) + position
+  }
+}
+
 pub fn Step.at(self, width: Width) -> Permutation {
+  claim if succeeds {
+    every lane in 0..line_size {
+      position = lane % width.bytes
+      result.forward[lane] == @destination(lane - position, position, width.bytes)
+    }
+  }
+
+  // Every step takes an aligned access to an aligned access.
+  claim if succeeds {
+    every lane in 0..line_size {
+      result.forward[lane] / width.bytes == result.forward[lane - lane % width.bytes] / width.bytes
+    }
+  }
+
   match self {
     :straight => Permutation.straight()
     :reverse => reversal(width)

@@ -14,6 +14,13 @@ pub fn Wiring.new() -> Wiring { Wiring { by_width: [none; 4] } }
 // on the lane of a + p, so a big-endian processor reverses each access.
 pub fn Wiring.of_processor(order: ByteOrder, widths: [Width]) -> Wiring {
   claim every width: Width { result.allows(width) == widths.has(width) }
+  claim every width in widths {
+    every lane: Lane {
+      place = lane % width.bytes
+      result.exit(width, lane) is some(exit)
+        and exit == lane - place + if order is :big { width.bytes - 1 - place } else { place }
+    }
+  }
 
   var wiring = Wiring.new()
   for width in widths {
