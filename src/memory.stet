@@ -7,6 +7,12 @@ import ./wiring { ByteOrder, Spot, Wiring }
 // The address in memory of each byte of a field, least significant first.
 pub type Cells = List<u64> where 1 <= it.size <= 8
 
+pub spec fn are_distinct(cells: [u64]) -> Bool {
+  every a in 0..cells.size {
+    every b in 0..a { cells[a] != cells[b] }
+  }
+}
+
 pub data PlacedField {
   record: Text,
   name: Text,    // as in status.speed
@@ -18,6 +24,20 @@ pub type Memory {
   pub readonly fields: List<PlacedField> = [],
   owners: Map<u64, Size> = Map(),  // for each cell in use, its field's position in `fields`
 }
+  // A field's bytes are all at different addresses, and no two fields share one.
+  claim every field in @fields { are_distinct(field.cells) }
+  claim every a, first in @fields {
+    every b, second in @fields {
+      a == b or every cell in first.cells { not second.cells.has(cell) }
+    }
+  }
+  // The owners agree with the fields.
+  claim every position, field in @fields {
+    every cell in field.cells { @owners.get(cell) == position }
+  }
+  claim every cell, position in @owners {
+    position < @fields.size and @fields[position].cells.has(cell)
+  }
 
 // Fails if two fields would share a byte.
 pub fn Memory.of(unit: Description) -> Memory {
@@ -39,9 +59,24 @@ pub fn Memory.of(unit: Description) -> Memory {
   memory
 }
 
-pub fn Memory.owner(self, cell: u64) -> read PlacedField? { @fields[try @owners.get(cell)] }
+pub fn Memory.owner(self, cell: u64) -> read PlacedField? {
+  claim match result {
+    some(owner) => @fields.has(owner) and owner.cells.has(cell)
+    none => every field in @fields { not field.cells.has(cell) }
+  }
+
+  @fields[try @owners.get(cell)]
+}
 
 fn Memory.add(edit self, take field: PlacedField, line_number: Int) {
+  proved require are_distinct(field.cells)
+
+  claim fails == any other in old @fields {
+    any cell in field.cells { other.cells.has(cell) }
+  }
+
+  claim if succeeds { @fields == old @fields + [field] }
+
   for cell in field.cells {
     if @owner(cell) is some(other) {
       message = "{field.name} and {other.name} would share the byte at 0x{cell.hex(1)}"
@@ -49,7 +84,15 @@ fn Memory.add(edit self, take field: PlacedField, line_number: Int) {
     }
   }
 
-  for cell in field.cells { @owners[cell] = @fields.size }
+  for byte, cell in field.cells {
+    invariant every other: u64 {
+      @owners.get(other)
+        == if field.cells[..byte].has(other) { @fields.size } else { (old @owners).get(other) }
+    }
+
+    @owners[cell] = @fields.size
+  }
+
   @fields.push(field)
 }
 
@@ -57,6 +100,13 @@ fn Memory.add(edit self, take field: PlacedField, line_number: Int) {
 type Placement = ordered(ByteOrder) | stored_through(Wiring)
 
 fn Placement.cells(self, field: Field) -> Cells {
+  claim if succeeds { result.size == field.size and are_distinct(result) }
+  claim if self is :ordered(order) {
+    succeeds and every byte, cell in result {
+      cell == field.address + if order is :big { field.size - 1 - byte } else { byte }
+    }
+  }
+
   match self {
     :ordered(:little) => List.filled_by(field.size, place => field.address + u64(place))
     :ordered(:big) =>
@@ -70,6 +120,15 @@ fn Placement.cells(self, field: Field) -> Cells {
 
 // Returns where one plain store of the whole field lands, or none if the path can't make it.
 fn stored_cells(path: Wiring, field: Field) -> Cells? {
+  claim if result is some(cells) { cells.size == field.size and are_distinct(cells) }
+  claim if result is some(cells) {
+    any route in path.routes() {
+      route.width.bytes == field.size and every byte, cell in cells {
+        route.locate(cell) == Spot { address: field.address, place: Place(byte) }
+      }
+    }
+  }
+
   route = try path.route(try Width.all.first_where(width => width.bytes == field.size))
   if field.address % u64(field.size) != 0 { return none }
   List.filled_by(field.size, place => route.reach(Spot {

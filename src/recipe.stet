@@ -45,9 +45,7 @@ pub proof fn widths_are_carried(processor: Processor, cells: Cells, direction: D
 // where that byte was stored, and no other byte of the value was stored there.
 pub proof fn reads_back(writer: Wiring, reader: Wiring, cells: Cells) {
   require Width.all.any(width => writer.allows(width)), Width.all.any(width => reader.allows(width))
-  require every a in 0..cells.size {
-    every b in 0..a { cells[a] != cells[b] }
-  }
+  require memory.are_distinct(cells)
 
   claim every store in plan(writer, cells, :writing) {
     every load in plan(reader, cells, :reading) { meet(store, writer, load, reader) }
