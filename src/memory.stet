@@ -13,19 +13,20 @@ pub spec fn are_distinct(cells: [u64]) -> Bool {
   }
 }
 
-pub data PlacedField {
-  record: Text,
-  name: Text,    // as in status.speed
-  address: u64,  // as declared
-  cells: Cells,
+pub type PlacedField {
+  pub readonly record: Text,
+  pub readonly name: Text,    // as in status.speed
+  pub readonly address: u64,  // as declared
+  pub readonly cells: Cells,
 }
+  // A field's bytes are all at different addresses.
+  claim are_distinct(@cells)
 
 pub type Memory {
   pub readonly fields: List<PlacedField> = [],
   owners: Map<u64, Size> = Map(),  // for each cell in use, its field's position in `fields`
 }
-  // A field's bytes are all at different addresses, and no two fields share one.
-  claim every field in @fields { are_distinct(field.cells) }
+  // No two fields share a byte.
   claim every a, first in @fields {
     every b, second in @fields {
       a == b or every cell in first.cells { not second.cells.has(cell) }
@@ -69,8 +70,6 @@ pub fn Memory.owner(self, cell: u64) -> read PlacedField? {
 }
 
 fn Memory.add(edit self, take field: PlacedField, line_number: Int) {
-  proved require are_distinct(field.cells)
-
   claim fails == any other in old @fields {
     any cell in field.cells { other.cells.has(cell) }
   }

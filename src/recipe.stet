@@ -1,6 +1,6 @@
 // Chooses the loads that read a field, and the stores that write it.
 import ./description { Processor }
-import ./memory { Cells }
+import ./memory { Cells, are_distinct }
 import ./shuffle { ByteSet, Moves, Term }
 import ./steps { Place, Width }
 import ./wiring { Route, Spot, Wiring, is_aligned }
@@ -8,12 +8,14 @@ import ./wiring { Route, Spot, Wiring, is_aligned }
 pub type Direction = reading | writing
 
 // A load or a store. `places` says where in it each byte of the field is, if it's there.
-pub data Access { width: Width, address: u64, places: Moves } where address % u64(width.bytes) == 0
+pub type Access { pub readonly width: Width, pub readonly address: u64, places: Moves }
+  where address % u64(width.bytes) == 0
+  claim shuffle.are_possible(@places, 8, @width.bytes)
 
 // Returns the accesses of a recipe, in order of address. A read takes as few as it can. A write
 // touches as few bytes outside its field as it can, and then takes as few as that allows.
 pub fn plan(path: Wiring, cells: Cells, direction: Direction) -> List<Access> {
-  proved require Width.all.any(width => path.allows(width))
+  proved require Width.all.any(width => path.allows(width)), are_distinct(cells)
 
   claim every access in result { path.allows(access.width) }
   claim every access in result { is_wired_to(access, path, cells) }
@@ -36,6 +38,8 @@ pub fn plan(path: Wiring, cells: Cells, direction: Direction) -> List<Access> {
 
 // A recipe only uses widths that its processor has, and that every one of its bridges has.
 pub proof fn widths_are_carried(processor: Processor, cells: Cells, direction: Direction) {
+  require are_distinct(cells)
+
   claim if processor.path() returns path {
     every access in plan(path, cells, direction) { processor.carries(access.width) }
   }
@@ -45,7 +49,7 @@ pub proof fn widths_are_carried(processor: Processor, cells: Cells, direction: D
 // where that byte was stored, and no other byte of the value was stored there.
 pub proof fn reads_back(writer: Wiring, reader: Wiring, cells: Cells) {
   require Width.all.any(width => writer.allows(width)), Width.all.any(width => reader.allows(width))
-  require memory.are_distinct(cells)
+  require are_distinct(cells)
 
   claim every store in plan(writer, cells, :writing) {
     every load in plan(reader, cells, :reading) { meet(store, writer, load, reader) }
@@ -109,6 +113,8 @@ spec fn carry_all(accesses: [Access], size: Int) -> Bool {
 
 // Returns the accesses of one width that hold any of the field.
 fn cover(route: Route, cells: Cells) -> List<Access> {
+  proved require are_distinct(cells)
+
   claim every access in result { is_wired_by(access, route, cells) }
   claim carry_all(result, cells.size)
 
@@ -125,6 +131,7 @@ fn cover(route: Route, cells: Cells) -> List<Access> {
 // Returns the access that holds one byte of the field, along with whatever others it holds.
 fn access_to(route: Route, cells: Cells, wanted: Size) -> Access {
   require wanted < cells.size
+  proved require are_distinct(cells)
 
   claim is_wired_by(result, route, cells)
   claim result.places[wanted] is not none
@@ -186,6 +193,21 @@ pub fn Access.spare_cells(self, path: Wiring) -> List<u64> {
 // For a read, these take what was loaded to the field's value. For a write, they take the value to
 // what's stored, and ignore any stray bits above the field's size.
 pub fn Access.terms(self, direction: Direction) -> List<Term> {
+  claim every loaded: u64 {
+    if direction is :reading and shuffle.fits(loaded, @width.bytes) {
+      every byte in 0..8 {
+        byte_of(shuffle.value_of(result, loaded), byte)
+          == if @places[byte] is some(place) { byte_of(loaded, place) } else { 0 }
+      }
+    }
+  }
+
+  claim every value: u64 {
+    if direction is :writing {
+      shuffle.is_moved(value, @places, shuffle.value_of(result, value), @width.bytes)
+    }
+  }
+
   match direction {
     :reading => shuffle.terms(inverse(@places), @width.bytes, 8)
     :writing => shuffle.terms(@places, 8, @width.bytes)
@@ -193,6 +215,12 @@ pub fn Access.terms(self, direction: Direction) -> List<Term> {
 }
 
 fn inverse(moves: Moves) -> Moves {
+  proved require shuffle.are_possible(moves, 8, 8)
+
+  claim every from in 0..8 {
+    every to in 0..8 { (result[to] == Place(from)) == (moves[from] == Place(to)) }
+  }
+
   var back: Moves = [none; 8]
   for from, move in moves {
     if move is some(to) { back[to] = Place(from) }
