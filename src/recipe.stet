@@ -8,7 +8,7 @@ import ./wiring { Route, Spot, Wiring, is_aligned }
 pub type Direction = reading | writing
 
 // A load or a store. `places` says where in it each byte of the field is, if it's there.
-pub type Access { pub readonly width: Width, pub readonly address: u64, places: Moves }
+pub type Access { pub readonly width: Width, pub readonly address: u64, pub readonly places: Moves }
   where address % u64(width.bytes) == 0
   claim shuffle.are_possible(@places, 8, @width.bytes)
 
@@ -89,7 +89,7 @@ fn widen_if_better(edit chosen: List<Access>, wide: Access, direction: Direction
 }
 
 // The access is aligned, and each byte of the field that it carries is wired to that byte's cell.
-spec fn is_wired_to(access: Access, path: Wiring, cells: [u64]) -> Bool {
+pub spec fn is_wired_to(access: Access, path: Wiring, cells: [u64]) -> Bool {
   path.route(access.width) is some(route) and is_wired_by(access, route, cells)
 }
 
@@ -105,7 +105,7 @@ spec fn is_wired_by(access: Access, route: Route, cells: [u64]) -> Bool {
 }
 
 // Each of the field's first `size` bytes is in some access.
-spec fn carry_all(accesses: [Access], size: Int) -> Bool {
+pub spec fn carry_all(accesses: [Access], size: Int) -> Bool {
   size <= 8 and every byte in 0..size {
     any access in accesses { access.places[byte] is not none }
   }
@@ -169,6 +169,10 @@ fn cost(accesses: [Access], direction: Direction) -> (Int, Int, Int) {
 
 // The bytes of the access that aren't the field's, and that a store has to put back as they were.
 pub fn Access.spare_bytes(self) -> ByteSet {
+  claim every place in 0..8 {
+    shuffle.has(result, place) == (place < @width.bytes and not @places.has(Place(place)))
+  }
+
   var spare = ByteSet((1 << @width.bytes) - 1)
   for move in @places {
     if move is some(place) { spare &= ~(u8(1) << place) }
@@ -193,6 +197,8 @@ pub fn Access.spare_cells(self, path: Wiring) -> List<u64> {
 // For a read, these take what was loaded to the field's value. For a write, they take the value to
 // what's stored, and ignore any stray bits above the field's size.
 pub fn Access.terms(self, direction: Direction) -> List<Term> {
+  claim never panics
+  claim terminates
   claim every loaded: u64 {
     if direction is :reading and shuffle.fits(loaded, @width.bytes) {
       every byte in 0..8 {

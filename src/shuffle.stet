@@ -64,6 +64,8 @@ pub type ByteSet = u8
 pub fn terms(moves: Moves, source_size: ByteCount, target_size: ByteCount) -> List<Term> {
   proved require are_possible(moves, source_size, target_size)
 
+  claim never panics
+  claim terminates
   claim every source: u64 {
     if fits(source, source_size) {
       is_moved(source, moves, value_of(result, source), target_size)
@@ -73,6 +75,8 @@ pub fn terms(moves: Moves, source_size: ByteCount, target_size: ByteCount) -> Li
   var found = List<Term>(), left = moves
   spec var done = ByteSet(0)
   while largest_run(left) is some(run) {
+    decreases 8 - done.count_ones()
+    invariant found.size <= done.count_ones()
     invariant every from in 0..8 {
       left[from] == if has(done, from) { none } else { moves[from] }
     }
