@@ -1,9 +1,9 @@
 // Reads a captured test pattern, and boils it down to what it says about each lane.
 import ./description { Description, Processor }
 import ./lanes { line_size }
-import ./steps { Width }
+import ./steps { Place, Width }
 import ./syntax { refuse }
-import ./wiring { Wiring, line_of }
+import ./wiring { Spot, Wiring, line_of }
 
 // Bit n is set if lane n is included.
 pub type LaneSet = u16
@@ -21,38 +21,69 @@ pub fn Evidence.is_carried_by(self, stage: Wiring) -> Bool {
   Width.all.all(width => @by_width[Int(width)] is none or stage.allows(width))
 }
 
-pub data Capture { processor: Processor, evidence: Evidence }
+// Whether the path allows each width that was used, and takes each lane somewhere that fits.
+pub spec fn Evidence.admits(self, path: Wiring) -> Bool {
+  every width: Width {
+    if @by_width[Int(width)] is some(sources) {
+      path.at(width) is some(lanes)
+        and every lane in 0..line_size { has_lane(sources[lane], lanes.forward[lane]) }
+    }
+  }
+}
+
+pub spec fn has_lane(set: LaneSet, lane: Int) -> Bool { has_bit(set, lane) }
+
+// One load of a capture, with what its line of memory held at the time.
+pub data Load { width: Width, address: u64, value: u64, line: [u8?; line_size] }
+  where address % u64(width.bytes) == 0
+
+// Whether the load would return its value through this path.
+pub spec fn Load.is_explained_by(self, path: Wiring) -> Bool {
+  path.route(@width) is some(route) and every place in 0..@width.bytes {
+    cell = route.reach(Spot { address: @address, place: Place(place) })
+    @line[cell % line_size] == byte_of(@value, place)
+  }
+}
+
+pub type Capture {
+  pub readonly processor: Processor,
+  pub readonly evidence: Evidence = Evidence {},
+  pub readonly loads: ProofOnly<List<Load>> = proof_only([]),
+}
+  // The evidence rules out just the paths that some load does.
+  claim every path: Wiring {
+    @evidence.admits(path) == every load in @loads { load.is_explained_by(path) }
+  }
 
 // What's known of memory, by the address of each line.
 type Pattern = Map<u64, [u8?; line_size]>
 
 pub fn parse(text: Str, unit: Description) -> Capture {
-  var processor: Processor? = none, pattern: Pattern = Map(), evidence = Evidence {}
+  var capture: Capture? = none, pattern: Pattern = Map()
   syntax.each_line(text, (_, line) => {
     words = line.words().list()
     match words {
       ["processor", name] => {
-        if processor is not none { refuse("a capture is from only one processor") }
+        if capture is not none { refuse("a capture is from only one processor") }
         processor = unit.processors.get(name) else refuse("there's no processor called {name}")
+        capture = Capture { processor }
       }
       ["memory", address, _, ..] => fill(edit pattern, syntax.number(address), words[2..])
       [load, address, "=", value] if load.starts_with("load") => {
-        loader = processor else refuse("expected 'processor NAME' before the first load")
+        edit started = capture else refuse("expected 'processor NAME' before the first load")
         width = syntax.width(load.trim_prefix("load"))
-        if not loader.wiring.allows(width) {
-          refuse("{loader.name} has no {width.bits()}-bit loads")
+        if not started.processor.wiring.allows(width) {
+          refuse("{started.processor.name} has no {width.bits()}-bit loads")
         }
 
-        evidence.add_load(pattern, width, syntax.number(address), syntax.number(value))
+        started.add(Load.of(pattern, width, syntax.number(address), syntax.number(value)))
       }
       else =>
         refuse("expected 'processor NAME', 'memory ADDRESS BYTE...' or 'loadN ADDRESS = VALUE'")
     }
   })
 
-  if processor is some(loader) and evidence != Evidence {} {
-    return Capture { processor: loader, evidence }
-  }
+  if capture is some(finished) and finished.evidence != Evidence {} { return finished }
 
   fail syntax.Mistake {
     line_number: max(text.lines().size, 1),
@@ -73,7 +104,7 @@ fn parse_byte(word: Str) -> u8? {
   if word.size == 2 { u8(try syntax.hex(word)) } else { none }
 }
 
-fn Evidence.add_load(edit self, pattern: Pattern, width: Width, address: u64, value: u64) {
+fn Load.of(pattern: Pattern, width: Width, address: u64, value: u64) -> Load {
   if address % u64(width.bytes) != 0 { refuse("the address isn't a multiple of {width.bytes}") }
   if value.bit_width() > width.bits() { refuse("the value doesn't fit in {width.bits()} bits") }
 
@@ -83,16 +114,43 @@ fn Evidence.add_load(edit self, pattern: Pattern, width: Width, address: u64, va
     refuse("the memory lines above have to give all 16 bytes from 0x{line_of(address).hex(1)}")
   }
 
-  var sources = @by_width[Int(width)] else [any_lane; line_size]
-  for place, byte in value.le_bytes()[..width.bytes] {
-    sources[Int(address % line_size) + place] &= lanes_holding(line, byte)
+  Load { width, address, value, line }
+}
+
+fn Capture.add(edit self, load: Load) {
+  claim @loads == old @loads + [load]
+
+  @evidence.add(load)
+  @loads = proof_only(@loads + [load])
+}
+
+fn Evidence.add(edit self, load: Load) {
+  claim every path: Wiring {
+    @admits(path) == ((old self).admits(path) and load.is_explained_by(path))
   }
 
-  @by_width[Int(width)] = sources
+  first = Int(load.address % line_size)
+  var sources = @by_width[Int(load.width)] else [any_lane; line_size]
+  spec before = sources
+  for place in 0..load.width.bytes {
+    invariant every lane in 0..line_size {
+      every to in 0..line_size {
+        has_lane(sources[lane], to)
+          == (has_lane(before[lane], to)
+            and if first <= lane < first + place {
+              load.line[to] == byte_of(load.value, lane - first)
+            })
+      }
+    }
+
+    sources[first + place] &= lanes_holding(load.line, u8.wrap(load.value >> (8 * place)))
+  }
+
+  @by_width[Int(load.width)] = sources
 }
 
 fn lanes_holding(line: [u8?; line_size], byte: u8) -> LaneSet {
-  claim every lane in 0..line_size { ((result >> lane) & 1 == 1) == (line[lane] == byte) }
+  claim every lane in 0..line_size { has_lane(result, lane) == (line[lane] == byte) }
 
   var found = LaneSet(0)
   for lane in 0..line_size { found |= u16(line[lane] == byte) << lane }
