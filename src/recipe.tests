@@ -1,5 +1,5 @@
 import random
-import ./steps { Step }
+import ./steps { ByteCount, Step }
 
 // Shows a recipe as the width and address of each access.
 fn outline(widths: [Width], cells: Cells, direction: Direction) -> Text {
@@ -26,37 +26,83 @@ test "a field may cross from one line to the next" {
   expect outline([:bits64], [15, 16], each(Direction.all)) == "64@8 64@16"
 }
 
-// Returns the fewest (spare bytes, accesses) of any set of the accesses that carries the whole
-// field. Spare bytes count only for a write.
-fn best_by_trying_all(accesses: [Access], size: Int, direction: Direction) -> (Int, Int) {
-  var best = (Int.max_value(), 0)
-  for subset in 0..1 << accesses.size {
-    var taken = List<Access>()
-    for index, access in accesses {
-      if (subset >> index) & 1 == 1 { taken.push(access) }
-    }
+// What a recipe costs: the bytes outside the field that it stores, and then its accesses.
+type Score = (Int, Int)
 
-    var carries_all = true
-    for byte in 0..size {
-      if taken.all(access => access.places[byte] is none) { carries_all = false }
-    }
+// The cells that an access touches, found from the path alone.
+fn touched(route: Route, address: u64) -> List<u64> {
+  List.filled_by(route.width.bytes, place => route.reach(Spot { address, place: Place(place) }))
+}
 
-    if carries_all and score(taken, direction) < best { best = score(taken, direction) }
+fn spare_count(reached: [u64], cells: Cells, direction: Direction) -> Int {
+  if direction is :writing { reached.count(cell => not cells.has(cell)) } else { 0 }
+}
+
+// Returns the best score of any set of aligned accesses that carries the whole field, which has to
+// lie in the first two lines. It uses none of the planner's code, and lets accesses overlap.
+fn best_possible(path: Wiring, cells: Cells, direction: Direction) -> Score {
+  // For each set of the field's bytes, the best way so far to carry just those.
+  var best = List<Score?>()
+  best.grow_to(1 << cells.size, none)
+  best[0] = (0, 0)
+  for route in path.routes() {
+    for address in 0..32 by route.width.bytes {
+      reached = touched(route, u64(address))
+      var carried = 0
+      for byte, cell in cells {
+        if reached.has(cell) { carried |= 1 << byte }
+      }
+
+      if carried == 0 { continue }
+      spare = spare_count(reached, cells, direction)
+      for set in 0..best.size {
+        (spare_so_far, count) = best[set] else continue
+        score = (spare_so_far + spare, count + 1)
+        if best[set | carried] is some(known) and known <= score { continue }
+        best[set | carried] = score
+      }
+    }
   }
 
-  best
+  best[best.size - 1] else panic("any one width reaches every byte")
 }
 
-fn score(accesses: [Access], direction: Direction) -> (Int, Int) {
-  spare = accesses.sum(access => access.width.bytes - access.places.count(at => at is not none))
-  (if direction is :writing { spare } else { 0 }, accesses.size)
+fn planned(path: Wiring, cells: Cells, direction: Direction) -> Score {
+  accesses = plan(path, cells, direction)
+  spare = accesses.sum(access => {
+    route = path.route(access.width) else panic("the path doesn't allow the width")
+    spare_count(touched(route, access.address), cells, direction)
+  })
+
+  (spare, accesses.size)
 }
 
-type SmallSize = Int where 1 <= it <= 4
+test "the best possible scores, worked by hand" {
+  path = Wiring.of_processor(:little, [:bits8, :bits32])
+  expect best_possible(path, [1, 2, 3, 4, 5, 6, 7, 8], :reading) == (0, 3)
+  expect best_possible(path, [1, 2, 3, 4, 5, 6, 7, 8], :writing) == (0, 5)
+  expect best_possible(Wiring.of_processor(:big, [:bits32]), [15, 16], :writing) == (6, 2)
+}
 
-test "no set of accesses does better" (
+test "no set of accesses does better, for any field at any offset with any widths" {
+  set_time_limit(120s)
+  for allowed in 1..16 {
+    widths = Width.all.filter(width => (allowed >> Int(width)) & 1 == 1)
+    path = Wiring.of_processor(:big, widths)
+    for size in 1..=8 {
+      for start in 0..16 {
+        cells: Cells = List.filled_by(size, byte => u64(start + byte))
+        for direction in Direction.all {
+          expect planned(path, cells, direction) == best_possible(path, cells, direction)
+        }
+      }
+    }
+  }
+}
+
+test "no set of accesses does better, through any bridge and however a field is scattered" (
   rules: List<(Width, Step)>,
-  size: SmallSize,
+  size: ByteCount,
   seed: u32,
   direction: Direction,
 ) {
@@ -67,11 +113,14 @@ test "no set of accesses does better" (
 
   if path.routes().is_empty() { return }
 
-  // The field's bytes are scattered over the end of one line and the start of the next.
-  var nearby = List.filled_by(10, index => u64(8 + index))
+  // The field's bytes are scattered over the end of one line and the start of the next, or further.
+  var nearby = if rng.below(2) == 0 {
+    List.filled_by(10, index => u64(8 + index))
+  } else {
+    List.filled_by(32, index => u64(index))
+  }
+
   rng.shuffle(edit nearby)
   cells: Cells = copy nearby[..size]
-  possible = path.routes().flat_map(route => cover(route, cells))
-  expect score(plan(path, cells, direction), direction)
-    == best_by_trying_all(possible, size, direction)
+  expect planned(path, cells, direction) == best_possible(path, cells, direction)
 }

@@ -72,13 +72,40 @@ def run(statements, path, memory, value=None):
     return names["v"] % 2**64
 
 
+def accessed_cells(statement, path):
+    width, address = re.search(r"(?:load|store)(\d+)\((\w+)", statement).groups()
+    return set(path.cells(int(width), int(address, 16)))
+
+
 def check_warning(statement, path, cells, fields):
-    width, address = re.match(r"store(\d+)\((\w+),", statement).groups()
     owners = {cell: name for name, taken in fields.items() for cell in taken}
-    spare = set(path.cells(int(width), int(address, 16))) - set(cells)
+    spare = accessed_cells(statement, path) - set(cells)
     _, warned, names = statement.partition("// not atomic: rewrites ")
     assert set(names.split(", ") if warned else []) == {
         owners.get(cell, "unnamed bytes") for cell in spare}, statement
+
+
+def check_shortest(statements, path, cells, is_write):
+    """No set of the accesses that the hardware can make does better than the recipe."""
+    def spare(reached):
+        return len(reached - set(cells)) if is_write else 0
+
+    best = {frozenset(): (0, 0)}
+    for line in {cell // 16 * 16 for cell in cells}:
+        for width in path.widths:
+            for address in range(line, line + 16, width // 8):
+                reached = set(path.cells(width, address))
+                for carried, (spare_so_far, count) in list(best.items()):
+                    more = carried | reached.intersection(cells)
+                    score = (spare_so_far + spare(reached), count + 1)
+                    best[more] = min(score, best.get(more, score))
+    found = sum(spare(accessed_cells(statement, path)) for statement in statements), len(statements)
+    assert found == best[frozenset(cells)], f"{statements} isn't the shortest"
+
+    # Each line makes one access, and a load as well if it has spare bytes to put back.
+    for statement in statements:
+        expected = 2 if spare(accessed_cells(statement, path)) else 1
+        assert len(re.findall(r"(?:load|store)\d+\(", statement)) == expected, statement
 
 
 def check_recipes(rng, paths, fields):
@@ -91,6 +118,8 @@ def check_recipes(rng, paths, fields):
         for line in printed[field]:
             processor, direction, statement = line.split(None, 2)
             recipes[processor, direction].append(statement)
+        for (processor, direction), statements in recipes.items():
+            check_shortest(statements, paths[processor], cells, direction == "write")
         for writer, path in paths.items():
             # The value has stray bits above the field's size, which mustn't be stored.
             value = rng.getrandbits(64)
