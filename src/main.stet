@@ -99,8 +99,12 @@ fn say(exit_code: u8, message: Str) -> u8 {
   io.report(exit_code, "lanes: {system.unquoted_line(message)}")
 }
 
-// Returns the exit code. Each command checks all of its input before it prints anything.
+// Returns the exit code.
 fn run(command: Command) -> u8 {
+  // Each command checks all of its input before it prints anything.
+  claim if fails Refusal(_) { io.with_stdout never called }
+  claim never uses Stdout except [io.with_stdout]
+
   match command {
     :paths(file, options) => {
       viewers = with_file(file, text => choose_viewers(description.parse(text), options.processor))

@@ -140,6 +140,34 @@ test "input that can't be used is refused, and nothing is printed" with scenario
   })
 }
 
+test "a mistake on the last line is refused with its number, and nothing is printed"
+    with scenarios {
+  with_tool(() => {
+    write_file("unit", concat([
+      dashboard,
+      "\n# Blank lines and comments count.\n  u16 late at 8\n",
+    ]))
+    for command in ["layout unit", "recipes unit", "recipes unit -r status"] {
+      expect run_command(command)
+        == refused("unit:36: trip.late and trip.time would share the byte at 0x118")
+    }
+
+    write_file("capture", concat([radio, "load16 0x201 = 0"]))
+    expect run_command("identify prototype capture")
+      == refused("capture:6: the address isn't a multiple of 2")
+  })
+}
+
+test "identify names a processor alone if it has no bridges" with scenarios {
+  with_tool(() => {
+    start = "processor engine\nmemory 0 01{" 00".repeat(15)}\n"
+    write_file("fits", start + "load16 0 = 1")
+    expect run_command("identify dashboard fits") == printed("engine")
+    write_file("swapped", start + "load16 0 = 0x100")
+    expect run_command("identify dashboard swapped").exit_code == 1
+  })
+}
+
 test "a reader that goes away ends the tool with 141" with scenarios {
   with_tool(() => {
     process = start_command("paths dashboard")

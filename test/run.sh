@@ -26,5 +26,14 @@ diff expected out
 expect_exit 2 "$PROGRAM" paths missing
 expect_text err 'no such file or folder'
 
+expect_exit 2 "$PROGRAM" paths unit --no-such-option
+[ ! -s out ]
+
+# Output that can't be written is reported.
+if [ -w /dev/full ]; then
+  expect_exit 3 sh -c '"$PROGRAM" paths unit > /dev/full'
+  expect_text err 'the output is incomplete'
+fi
+
 expect_exit 0 "$PROGRAM" --help
 expect_text out usage
