@@ -96,6 +96,8 @@ pub spec fn Processor.has_only_path(self, path: Wiring) -> Bool {
 
 // Composes the processor's path, which has to be known and usable.
 pub fn Processor.path(self) -> Wiring {
+  claim never panics
+  claim terminates
   claim if succeeds { Width.all.any(width => result.allows(width)) }
   claim if succeeds { @has_only_path(result) }
   claim succeeds

@@ -17,6 +17,8 @@ pub type Access { pub readonly width: Width, pub readonly address: u64, pub read
 pub fn plan(path: Wiring, cells: Cells, direction: Direction) -> List<Access> {
   proved require Width.all.any(width => path.allows(width)), are_distinct(cells)
 
+  claim never panics
+  claim terminates
   claim every access in result { path.allows(access.width) }
   claim every access in result { is_wired_to(access, path, cells) }
   claim carry_all(result, cells.size)
@@ -25,7 +27,8 @@ pub fn plan(path: Wiring, cells: Cells, direction: Direction) -> List<Access> {
   // in a wide access is either that access, or the best one that was found without it.
   routes = path.routes()
   var chosen = cover(routes[0], cells)
-  for route in routes[1..] {
+  for done, route in routes[1..] {
+    invariant chosen.size <= 8 * (done + 1)
     invariant every access in chosen { is_wired_to(access, path, cells) }
     invariant carry_all(chosen, cells.size)
 
@@ -76,6 +79,7 @@ spec fn cell_of(access: Access, path: Wiring, byte: Int) -> u64? {
 
 // Puts a wide access in place of the narrower ones inside it, if that costs less.
 fn widen_if_better(edit chosen: List<Access>, wide: Access, direction: Direction) {
+  claim chosen.size <= (old chosen).size + 1
   claim every access in chosen { access == wide or (old chosen).has(access) }
   claim every size in 0..=8 {
     if carry_all(old chosen, size) { carry_all(chosen, size) }
@@ -115,6 +119,7 @@ pub spec fn carry_all(accesses: [Access], size: Int) -> Bool {
 fn cover(route: Route, cells: Cells) -> List<Access> {
   proved require are_distinct(cells)
 
+  claim result.size <= cells.size
   claim every access in result { is_wired_by(access, route, cells) }
   claim carry_all(result, cells.size)
 
@@ -199,6 +204,7 @@ pub fn Access.spare_cells(self, path: Wiring) -> List<u64> {
 pub fn Access.terms(self, direction: Direction) -> List<Term> {
   claim never panics
   claim terminates
+  claim result.size <= 8
   claim every loaded: u64 {
     if direction is :reading and shuffle.fits(loaded, @width.bytes) {
       every byte in 0..8 {

@@ -66,6 +66,7 @@ pub fn terms(moves: Moves, source_size: ByteCount, target_size: ByteCount) -> Li
 
   claim never panics
   claim terminates
+  claim result.size <= 8
   claim every source: u64 {
     if fits(source, source_size) {
       is_moved(source, moves, value_of(result, source), target_size)
