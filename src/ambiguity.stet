@@ -1,5 +1,5 @@
 // Works out what to tell the engineer when several wirings explain a capture.
-import ./lanes { line_size }
+import ./lanes { Lane, line_size }
 import ./steps { Width }
 import ./wiring { Wiring }
 
@@ -25,6 +25,21 @@ pub fn Matches.add(edit self, path: fn() -> Wiring) {
 }
 
 fn compare(a: Wiring, b: Wiring) -> Verdict {
+  // Wirings are only called alike if they are, and a load that's suggested does tell them apart.
+  claim match result {
+    :all_alike => every width: Width {
+      every lane: Lane { a.exit(width, lane) == b.exit(width, lane) }
+    }
+    :differ_in_width(width) => a.allows(width) != b.allows(width)
+    :differ_in_load(width, offset) => a.allows(width)
+      and b.allows(width)
+      and offset % width.bytes == 0
+      and any lane: Lane {
+        offset <= lane < offset + width.bytes and a.exit(width, lane) != b.exit(width, lane)
+      }
+    :no_match | :one_match => false
+  }
+
   for width in Width.all {
     if a.allows(width) != b.allows(width) { return :differ_in_width(width) }
     (some(lanes_a), some(lanes_b)) = (a.at(width), b.at(width)) else continue
