@@ -101,16 +101,22 @@ pub fn each_match<E>(
   stages[0].enter(start)
   proof nothing_is_passed(goal)
   loop {
-    invariant goal.is_under_way(stages, choices, depth)
+    invariant goal.has_stages(stages)
+    invariant goal.has_trail(stages, choices, depth)
+    invariant goal.notes_matches(stages, depth)
     invariant every other: List<Size> {
       (announce(other) called)
         == goal.has_passed(other, choices[..depth], stages[depth].next_choice())
     }
 
-    spec was = stages
+    proof if stages[depth].tried == stages[depth].options.size {
+      stage_is_finished(goal, stages, choices, depth)
+    } else {
+      option_is_tried(goal, stages, choices, depth)
+    }
+
     edit stage = stages[depth]
     if stage.tried == stage.options.size {
-      proof stage_is_finished(goal, was, choices, depth)
       if depth == 0 { return }
       has_match = stage.has_match
       if not has_match and stage.dead_ends.size < max_dead_ends {
@@ -122,7 +128,6 @@ pub fn each_match<E>(
       continue
     }
 
-    proof option_is_tried(goal, was, choices, depth)
     choices[depth] = stage.options[stage.tried].choice
     moved = follow(stage.entered, stage.options[stage.tried].table)
     stage.tried += 1

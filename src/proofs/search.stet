@@ -135,26 +135,36 @@ spec fn Goal.are_dead(self, index: Int, entered: Tracks, options: [Option], coun
     and every at in 0..count { not @is_alive(index + 1, follow(entered, options[at].table)) }
 }
 
-// The stages before `depth` are each in the middle of an option, and that one is between two.
-spec fn Goal.is_under_way(self, stages: [Stage], choices: [Size], depth: Int) -> Bool {
-  0 <= depth < stages.size
-    and stages.size == @stages.size
-    and choices.size == stages.size
+// Every stage has its options, and its dead ends really lead to no match.
+spec fn Goal.has_stages(self, stages: [Stage]) -> Bool {
+  stages.size == @stages.size
     and (every index, stage in stages { @has_options(index, stage.options) })
-    and (every index, stage in stages {
+    and every index, stage in stages {
       every tracks in stage.dead_ends { not @is_alive(index, tracks) }
-    })
+    }
+}
+
+// The stages before `depth` are each in the middle of an option, which leads into the next stage.
+spec fn Goal.has_trail(self, stages: [Stage], choices: [Size], depth: Int) -> Bool {
+  0 <= depth < stages.size
+    and choices.size == stages.size
     and stages[0].entered == @start
-    and (every index in 0..depth {
+    and stages[depth].tried <= stages[depth].options.size
+    and every index in 0..depth {
       stage = stages[index]
       0 < stage.tried <= stage.options.size
         and choices[index] == stage.options[stage.tried - 1].choice
         and stages[index + 1].entered == follow(stage.entered, stage.options[stage.tried - 1].table)
-        and (stage.has_match or @are_dead(index, stage.entered, stage.options, stage.tried - 1))
-    })
-    and stages[depth].tried <= stages[depth].options.size
-    and (stages[depth].has_match
-      or @are_dead(depth, stages[depth].entered, stages[depth].options, stages[depth].tried))
+    }
+}
+
+// A stage on the trail has noted it if any of the options that it has finished leads to a match.
+spec fn Goal.notes_matches(self, stages: [Stage], depth: Int) -> Bool {
+  every index, stage in stages {
+    if index <= depth and not stage.has_match {
+      @are_dead(index, stage.entered, stage.options, stage.tried - Int(index < depth))
+    }
+  }
 }
 
 // Each option is a step that can be taken, and no step can be taken between two options.
@@ -192,7 +202,7 @@ proof fn blocked_stage(goal: Goal, stages: [Stage]) {
 }
 
 proof fn trail_leads_here(goal: Goal, stages: [Stage], choices: [Size], depth: Int, count: Int) {
-  require goal.is_under_way(stages, choices, depth), 0 <= count <= depth
+  require goal.has_stages(stages), goal.has_trail(stages, choices, depth), 0 <= count <= depth
 
   claim goal.after(choices[..depth], count) == stages[count].entered
 
@@ -204,8 +214,8 @@ proof fn trail_leads_here(goal: Goal, stages: [Stage], choices: [Size], depth: I
 }
 
 proof fn stage_is_finished(goal: Goal, stages: [Stage], choices: [Size], depth: Int) {
-  require goal.is_under_way(stages, choices, depth),
-    stages[depth].tried == stages[depth].options.size
+  require goal.has_stages(stages), goal.has_trail(stages, choices, depth)
+  require goal.notes_matches(stages, depth), stages[depth].tried == stages[depth].options.size
 
   spec stage = stages[depth]
   claim stage.has_match or not goal.is_alive(depth, stage.entered)
@@ -231,8 +241,8 @@ proof fn stage_is_finished(goal: Goal, stages: [Stage], choices: [Size], depth: 
 }
 
 proof fn option_is_tried(goal: Goal, stages: [Stage], choices: [Size], depth: Int) {
-  require goal.is_under_way(stages, choices, depth),
-    stages[depth].tried < stages[depth].options.size
+  require goal.has_stages(stages), goal.has_trail(stages, choices, depth)
+  require stages[depth].tried < stages[depth].options.size
 
   spec stage = stages[depth]
   spec trail = choices[..depth]
