@@ -68,6 +68,7 @@ pub fn Processor.path_with(self, choices: [Size]) -> Wiring {
 
   var path = @wiring
   for stage, candidates in @stages {
+    // So far the path is the processor and the bridges before this stage.
     invariant every width: Width {
       every lane: Lane {
         path.exit(width, lane) == @trace(choices, stage, width, lane)

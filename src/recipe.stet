@@ -27,8 +27,7 @@ pub fn plan(path: Wiring, cells: Cells, direction: Direction) -> List<Access> {
   // in a wide access is either that access, or the best one that was found without it.
   routes = path.routes()
   var chosen = cover(routes[0], cells)
-  for done, route in routes[1..] {
-    invariant chosen.size <= 8 * (done + 1)
+  for route in routes[1..] {
     invariant every access in chosen { is_wired_to(access, path, cells) }
     invariant carry_all(chosen, cells.size)
 

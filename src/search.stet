@@ -42,10 +42,6 @@ pub proof fn matches_explain_loads(captured: Capture, choices: [Size]) {
     is_match(captured.processor, captured.evidence, choices)
       == every load in captured.loads { load.is_explained_by(path) }
   }
-
-  if captured.processor.path_with(choices) returns path {
-    match_is_admitted(captured.processor, captured.evidence, choices, path)
-  }
 }
 
 // Whether `a` has the earlier candidate at the first stage where the two differ.
@@ -99,7 +95,6 @@ pub fn each_match<E>(
 
   var choices = List.filled(stages.size, Size(0)), depth = 0
   stages[0].enter(start)
-  proof nothing_is_passed(goal)
   loop {
     invariant goal.has_stages(stages)
     invariant goal.has_trail(stages, choices, depth)
@@ -154,8 +149,6 @@ fn Probes.of(evidence: Evidence) -> Probes {
 
   var known = List<(Track, LaneSet)>()
   for width_index, entry in evidence.by_width {
-    invariant are_known(known, evidence, width_index * line_size)
-
     sources = entry else continue
     for lane, ends in sources {
       invariant are_known(known, evidence, width_index * line_size + lane)
@@ -203,8 +196,6 @@ fn Stage.of(candidates: Candidates, evidence: Evidence) -> Stage {
 
   var options = List<Option>()
   for choice, bridge in candidates {
-    invariant are_options(options, candidates, evidence, choice)
-
     if evidence.is_carried_by(bridge.wiring) {
       options.push(Option { choice, table: table_of(bridge.wiring) })
     }

@@ -194,10 +194,6 @@ fn Run.term(self, moves: Moves, source_size: ByteCount, target_size: ByteCount) 
         == any seen in 0..from { has(@sources, seen) and moves[seen] == Place(place) }
     }
 
-    invariant every seen in 0..from {
-      if has(@sources, seen) and moves[seen] is some(to) { to == shift + swapped_place(swap, seen) }
-    }
-
     if move is some(to) and has(@sources, from) {
       targets |= u8(1) << to
       shift = to - if swap is some(size) { size - 1 - from } else { from }

@@ -28,27 +28,28 @@ proof fn loads_gather(ram: Ram, path: Wiring, loads: [Access], cells: Cells) {
 
   if loads.last() is some(last) {
     earlier = loads[..loads.size - 1]
+    gathered = ram.after_loads(path, earlier)
+    picked = value_of(last.terms(:reading), ram.load(path, last))
     loads_gather(ram, path, earlier, cells)
     load_picks(ram, path, last, cells)
     carries_one_more(loads)
-    shuffle.bytes_of_or(
-      ram.after_loads(path, earlier),
-      value_of(last.terms(:reading), ram.load(path, last)),
-    )
-    picked = value_of(last.terms(:reading), ram.load(path, last))
-    prove ram.after_loads(path, loads) == ram.after_loads(path, earlier) | picked
+    prove ram.after_loads(path, loads) == gathered | picked
     prove every byte in 0..8 {
-      byte_of(ram.after_loads(path, loads), byte)
-        == byte_of(ram.after_loads(path, earlier), byte) | byte_of(picked, byte)
-    }
-
-    prove every byte in 0..8 {
-      byte_of(ram.after_loads(path, loads), byte)
+      byte_of(gathered | picked, byte)
         == if carries(loads, byte) and cells.get(byte) is some(cell) { ram.at(cell) } else { 0 }
     } by {
-      cases carries(earlier, byte), last.places[byte] is none, byte < cells.size
+      wanted = if cells.get(byte) is some(cell) { ram.at(cell) } else { 0 }
+      either_has_byte(gathered, picked, byte, wanted)
     }
   }
+}
+
+proof fn either_has_byte(a: u64, b: u64, place: Int, byte: u8) {
+  require 0 <= place < 8
+  require byte_of(a, place) == 0 or byte_of(a, place) == byte
+  require byte_of(b, place) == 0 or byte_of(b, place) == byte
+
+  claim byte_of(a | b, place) == max(byte_of(a, place), byte_of(b, place))
 }
 
 proof fn load_picks(ram: Ram, path: Wiring, load: Access, cells: Cells) {
@@ -84,7 +85,6 @@ proof fn stores_scatter(ram: Ram, path: Wiring, stores: [Access], cells: Cells, 
     earlier = stores[..stores.size - 1]
     stores_scatter(ram, path, earlier, cells, v)
     store_merges(ram.after_stores(path, earlier, v), path, last, cells, v)
-    carries_one_more(stores)
   }
 }
 
@@ -137,8 +137,6 @@ proof fn merged_bytes(ram: Ram, path: Wiring, store: Access, v: u64) {
     if place < store.width.bytes and not store.places.has(Place(place)) {
       byte_of(moved, place) == 0
     }
-  } by {
-    prove every from in 0..8 { store.places[from] != Place(place) }
   }
 
   prove ram.merged(path, store, v) == (loaded & mask) | moved
@@ -149,12 +147,6 @@ proof fn merged_bytes(ram: Ram, path: Wiring, store: Access, v: u64) {
       byte_of((loaded & mask) | moved, place) == byte_of(loaded, place)
     }
   } by bits
-
-  prove every place in 0..8 {
-    if cell_at(path, store, place) is some(cell) {
-      place < store.width.bytes and byte_of(loaded, place) == ram.at(cell)
-    }
-  }
 }
 
 proof fn same_bytes_are_equal(a: u64, b: u64) {

@@ -20,14 +20,6 @@ proof fn matches_stay_alive(goal: Goal, choices: [Size], count: Int) {
   if count < choices.size { matches_stay_alive(goal, choices, count + 1) }
 }
 
-proof fn same_beginnings(goal: Goal, a: [Size], b: [Size], count: Int) {
-  require 0 <= count <= a.size, count <= b.size, every stage in 0..count { a[stage] == b[stage] }
-
-  claim goal.after(a, count) == goal.after(b, count)
-
-  if count > 0 { same_beginnings(goal, a, b, count - 1) }
-}
-
 // Whether `choices` is a match that the search has gone past, once it has made the choices in
 // `trail` and has dealt with the next stage's candidates below `next`.
 spec fn Goal.has_passed(self, choices: [Size], trail: [Size], next: Int) -> Bool {
@@ -37,10 +29,6 @@ spec fn Goal.has_passed(self, choices: [Size], trail: [Size], next: Int) -> Bool
       or (trail.size < choices.size
         and choices[trail.size] < next
         and every stage in 0..trail.size { choices[stage] == trail[stage] }))
-}
-
-proof fn nothing_is_passed(goal: Goal) {
-  claim every choices: List<Size> { not goal.has_passed(choices, [], 0) }
 }
 
 proof fn everything_is_passed(goal: Goal) {
@@ -68,18 +56,9 @@ proof fn skipping(goal: Goal, trail: [Size], tracks: Tracks, from: Int, to: Int)
     if goal.is_met_by(choices)
         and trail.size < choices.size
         and every stage in 0..trail.size { choices[stage] == trail[stage] } {
-      same_beginnings(goal, choices, trail, trail.size)
       matches_stay_alive(goal, choices, trail.size + 1)
     }
   }
-}
-
-proof fn precedes_longer(choices: [Size], trail: [Size], choice: Size) {
-  claim precedes(choices, trail + [choice])
-    == (precedes(choices, trail)
-      or (trail.size < choices.size
-        and choices[trail.size] < choice
-        and every stage in 0..trail.size { choices[stage] == trail[stage] }))
 }
 
 // The matches that begin with `trail + [choice]` come between that choice and the next.
@@ -88,33 +67,13 @@ proof fn nesting(goal: Goal, trail: [Size], choice: Size) {
 
   claim every choices: List<Size> {
     goal.has_passed(choices, trail + [choice], 0) == goal.has_passed(choices, trail, choice)
-  } by {
-    precedes_longer(choices, trail, choice)
   }
 
   claim every choices: List<Size> {
     goal.has_passed(choices, trail + [choice], goal.stages[trail.size + 1].size)
       == goal.has_passed(choices, trail, choice + 1)
   } by {
-    precedes_longer(choices, trail, choice)
     if goal.is_met_by(choices) { matches_stay_alive(goal, choices, trail.size + 2) }
-  }
-}
-
-// At the last stage, a choice is one path.
-proof fn last_choice(goal: Goal, trail: [Size], choice: Size) {
-  require trail.size + 1 == goal.stages.size
-
-  claim every choices: List<Size> {
-    goal.has_passed(choices, trail, choice + 1)
-      == (goal.has_passed(choices, trail, choice)
-        or (choices == trail + [choice] and goal.is_met_by(choices)))
-  }
-
-  claim every choices: List<Size> {
-    if goal.has_passed(choices, trail, choice) { precedes(choices, trail + [choice]) }
-  } by {
-    precedes_longer(choices, trail, choice)
   }
 }
 
@@ -180,12 +139,6 @@ proof fn options_are_steps(goal: Goal, index: Int, options: [Option], tracks: Tr
   }
 }
 
-proof fn dead_options(goal: Goal, index: Int, options: [Option], tracks: Tracks) {
-  require goal.has_options(index, options), goal.are_dead(index, tracks, options, options.size)
-
-  claim not goal.is_alive(index, tracks)
-}
-
 proof fn blocked_stage(goal: Goal, stages: [Stage]) {
   require every index, stage in stages { goal.has_options(index, stage.options) }
   require stages.any(stage => stage.options.is_empty())
@@ -194,9 +147,6 @@ proof fn blocked_stage(goal: Goal, stages: [Stage]) {
     if goal.is_met_by(choices)
         and stages.find_where(stage => stage.options.is_empty()) is some(index) {
       matches_stay_alive(goal, choices, index)
-      if goal.after(choices, index) is some(tracks) {
-        dead_options(goal, index, stages[index].options, tracks)
-      }
     }
   }
 }
@@ -206,11 +156,7 @@ proof fn trail_leads_here(goal: Goal, stages: [Stage], choices: [Size], depth: I
 
   claim goal.after(choices[..depth], count) == stages[count].entered
 
-  if count > 0 {
-    stage = stages[count - 1]
-    trail_leads_here(goal, stages, choices, depth, count - 1)
-    options_are_steps(goal, count - 1, stage.options, stage.entered, stage.tried - 1)
-  }
+  if count > 0 { trail_leads_here(goal, stages, choices, depth, count - 1) }
 }
 
 proof fn stage_is_finished(goal: Goal, stages: [Stage], choices: [Size], depth: Int) {
@@ -231,11 +177,9 @@ proof fn stage_is_finished(goal: Goal, stages: [Stage], choices: [Size], depth: 
   trail_leads_here(goal, stages, choices, depth, depth)
   options_are_steps(goal, depth, stage.options, stage.entered, stage.tried)
   skipping(goal, choices[..depth], stage.entered, stage.next_choice(), goal.stages[depth].size)
-  if not stage.has_match { dead_options(goal, depth, stage.options, stage.entered) }
   if depth == 0 {
     everything_is_passed(goal)
   } else {
-    prove choices[..depth] == choices[..depth - 1] + [choices[depth - 1]]
     nesting(goal, choices[..depth - 1], choices[depth - 1])
   }
 }
@@ -275,12 +219,5 @@ proof fn option_is_tried(goal: Goal, stages: [Stage], choices: [Size], depth: In
   skipping(goal, trail, stage.entered, stage.next_choice(), choice)
   if not goal.is_alive(depth + 1, moved) {
     skipping(goal, trail, stage.entered, choice, choice + 1)
-  }
-
-  if depth + 1 < stages.size {
-    nesting(goal, trail, choice)
-  } else {
-    same_beginnings(goal, trail, trail + [choice], depth)
-    last_choice(goal, trail, choice)
   }
 }

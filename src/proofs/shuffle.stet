@@ -182,13 +182,6 @@ proof fn term_makes_run(
       byte_of(value, to) == byte_of(source, from)
     }
   } by {
-    if moves[from] is some(to) {
-      prove has(targets, to)
-      term_moves_byte(term, source, from, to)
-    }
-  }
-
-  prove every from in 0..8 {
-    if not has(sources, from) and moves[from] is some(to) { not has(targets, to) }
+    if moves[from] is some(to) { term_moves_byte(term, source, from, to) }
   }
 }

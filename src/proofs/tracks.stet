@@ -63,19 +63,6 @@ spec fn are_options(
     }
 }
 
-proof fn match_is_admitted(
-  processor: Processor,
-  evidence: Evidence,
-  choices: [Size],
-  path: Wiring,
-) {
-  require processor.is_choice(choices), processor.has_path(choices, path)
-
-  claim is_match(processor, evidence, choices) == evidence.admits(path)
-
-  prove every width: Width { path.allows(width) == (path.exit(width, 0) is not none) }
-}
-
 // What the search is after, in terms of tracks.
 spec data Goal { stages: List<Candidates>, evidence: Evidence, probes: Probes, start: Tracks }
 
@@ -134,8 +121,6 @@ proof fn probes_follow_bytes(
     probes_follow_bytes(processor, evidence, probes, choices, count - 1, width, lane)
   } else {
     prove processor.wiring.allows(width)
-    prove processor.wiring.exit(width, lane) is some(exit)
-      and table_of(processor.wiring)[track_of(width, lane)] == track_of(width, exit)
   }
 }
 
@@ -224,7 +209,6 @@ proof fn match_is_allowed(
   } by {
     width = Width.all[probes.starts[at] / line_size]
     lane = Lane(probes.starts[at] % line_size)
-    prove probes.starts[at] == track_of(width, lane)
     if evidence.by_width[Int(width)] is not none {
       probes_follow_bytes(processor, evidence, probes, choices, choices.size, width, lane)
     }
