@@ -67,7 +67,12 @@ fn join(near: Permutation?, far: Permutation?) -> Permutation? { (try near).then
 // A path at one of its widths.
 pub data Route { width: Width, lanes: Permutation }
 
-pub fn Wiring.route(self, width: Width) -> Route? { Route { width, lanes: try @at(width) } }
+pub fn Wiring.route(self, width: Width) -> Route? {
+  claim result?.lanes == @at(width)
+  claim if result is some(route) { route.width == width }
+
+  Route { width, lanes: try @at(width) }
+}
 
 // Narrowest first.
 pub fn Wiring.routes(self) -> List<Route> {
@@ -88,6 +93,10 @@ pub spec fn is_aligned(spot: Spot, width: Width) -> Bool {
 // Returns the address of the byte of memory that a spot is wired to.
 pub fn Route.reach(self, spot: Spot) -> u64 {
   proved require is_aligned(spot, @width)
+
+  // The byte stays in its line, and comes out where the permutation takes its lane.
+  claim result / line_size == spot.address / line_size
+  claim result % line_size == @lanes.forward[(spot.address + spot.place) % line_size]
 
   lane = spot.address % line_size + spot.place
   line_of(spot.address) + @lanes.forward[lane]
