@@ -8,53 +8,7 @@ import re
 from collections import defaultdict
 from functools import partial
 
-from hardware import (WIDTHS, Path, bridge_lines, lanes, processor_line, random_bridge,
-                      random_widths, save)
-
-
-def random_unit(rng):
-    """Returns a description's lines, its paths by name, and the cells of each of its fields."""
-    bridges = {f"b{index}": random_bridge(rng) for index in range(4)}
-    lines, paths, fields = bridge_lines(bridges), {}, {}
-    while len(paths) < 4:
-        order, widths = rng.choice(["little", "big"]), random_widths(rng)
-        via = rng.choices(list(bridges), k=rng.randint(0, 3))
-        path = Path(order, widths, [bridges[name] for name in via])
-        if path.widths:
-            name = f"p{len(paths)}"
-            paths[name] = path
-            lines.append(processor_line(name, order, widths, via))
-
-    base = rng.choice([0, 0x1008, 2**64 - 64])
-    for record, layout in enumerate(["like p0", "little", "big"]):
-        lines.append(f"record r{record} at {base:#x} {layout}")
-        for field in range(5):
-            if layout == "like p0":
-                size = rng.choice(paths["p0"].widths) // 8
-                offset = rng.randrange(0, 64, size)
-                cells = paths["p0"].cells(8 * size, base + offset)
-            else:
-                size = rng.randint(1, 8)
-                offset = rng.randint(0, 64 - size)
-                cells = [base + offset + byte for byte in range(size)]
-                cells = cells[::-1] if layout == "big" else cells
-            if not any(cell in taken for taken in fields.values() for cell in cells):
-                fields[f"r{record}.f{field}"] = cells
-                lines.append(f"  u{8 * size} f{field} at {offset}")
-    return lines, paths, fields
-
-
-def sections(command):
-    """Returns the indented lines that a command prints under each heading."""
-    result = lanes(command, "unit")
-    assert result.returncode == 0, result.stderr
-    found = {}
-    for line in result.stdout.splitlines():
-        if line.startswith(" "):
-            body.append(line)
-        else:
-            body = found[line.split(":")[0]] = []
-    return found
+from hardware import WIDTHS, random_unit, save, sections
 
 
 def swap(size, value):
