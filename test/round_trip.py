@@ -49,6 +49,8 @@ def check_shortest(statements, path, cells, is_write):
         for width in path.widths:
             for address in range(line, line + 16, width // 8):
                 reached = set(path.cells(width, address))
+                if reached.isdisjoint(cells):
+                    continue
                 for carried, (spare_so_far, count) in list(best.items()):
                     more = carried | reached.intersection(cells)
                     score = (spare_so_far + spare(reached), count + 1)
