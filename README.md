@@ -112,23 +112,50 @@ The last line is on standard error. If the wirings do differ, it says how to tel
 
 ## What's proved, and what's tested
 
-Proved, for every call that returns (that none panics is only tested):
-- No permutation loses or doubles a byte. Joining two stages moves each byte by one and then the
-  other, and allows just the widths that both allow.
-- The accesses chosen for a recipe are aligned, have widths that the composed path allows, and
-  between them carry every byte of the field.
-- Given a field whose bytes are at different addresses, each byte that any path's loads pick out
-  comes from the address where any other path's stores put that byte, and no other byte of the value.
+The proofs begin once the files have been read, and stop before the text is printed.
 
-Only tested:
-- Reading the files, what each step does, composing all of a path's stages, placing fields, and
-  refusing fields that overlap.
-- The swaps, shifts and masks, which are tried for every way of moving bytes between an access and a
-  value, and all the printed text. On random units, the recipes are run as printed on a separate
-  model of the hardware. Each value has to read back through every processor, and each write has to
-  leave all other bytes alone.
-- That recipes take the fewest accesses, against trying every set of them for fields of up to 4 bytes.
-- That `identify` lists exactly the wirings that explain a capture, against trying each one.
+**Values read back** (src/machine.stet, which also defines what a load and a store do).
+- Proved: for any value and any contents of memory, what one processor's recipe writes is what any
+  other's reads, cut to the field's size. That includes the swaps, shifts and masks.
+- Proved: a write leaves every byte outside its field as it was, so other fields read the same.
+  Both of these are about recipes that run one at a time. A store with no spare bytes doesn't even
+  touch a byte outside its field.
+- Only tested: that the printed C says what was proved, and which stores are marked `not atomic`
+  with which names. On random units, the recipes are run as printed on a separate model of the
+  hardware, both by Python and by a C compiler, if there is one.
+
+**Paths and widths.**
+- Proved: no permutation loses or doubles a byte. A step that's accepted moves bytes as the table
+  above says, and keeps an access together.
+- Proved: a path takes each byte where its processor and then each of its bridges would, in order.
+  It allows just the widths that they all have, and a recipe uses only aligned accesses of those.
+- Only tested: which steps are refused, putting the steps of one line together, and what `paths` and
+  `layout` print.
+
+**Fields.**
+- Proved: a field is placed where its record's layout says, with its bytes at different addresses.
+  It's refused as an overlap just if it would share a byte with one that's already placed.
+- Only tested: that every described field is placed under its own name, and which fields a `like`
+  record refuses.
+
+**Identifying.**
+- Proved: the search finds every choice of candidates under which each load would return its
+  captured value. It finds each once, in order, and finds no other.
+- Proved: two wirings are only called alike if they are, and the width or load that's named does
+  tell them apart.
+- Only tested: that the search ends, that each load is paired with the memory above it, that each
+  match is printed by its bridges' names, and which of the matches are compared.
+
+**The fewest accesses** is only tested, against the best of all the aligned accesses that a path
+allows. That's done for every size of field at every offset with every set of widths, for scattered
+fields behind random bridges, and for the printed recipes of random units.
+
+**Input.** It's proved that nothing goes to standard output when a file is refused. Reading the
+files, what's refused and its line number are only tested. Composing a known path and planning a
+recipe are proved to finish without a panic. Elsewhere, indexes and arithmetic that the compiler
+can't prove safe are checked at run time, and it's only tested that none of those checks fails.
+
+The tests need python3.
 
 The recipes of 20,000 fields for 8 processors take under 2 seconds. `identify` tries about 100
 million wirings a second. With bridges that only reverse, swap and xor, it skips the choices that
