@@ -8,16 +8,6 @@ spec fn carries(accesses: [Access], byte: Int) -> Bool {
   any access in accesses { access.places[byte] is not none }
 }
 
-proof fn carries_one_more(accesses: [Access]) {
-  require accesses.size > 0
-
-  claim every byte in 0..8 {
-    carries(accesses, byte)
-      == (carries(accesses[..accesses.size - 1], byte)
-        or accesses[accesses.size - 1].places[byte] is not none)
-  }
-}
-
 proof fn loads_gather(ram: Ram, path: Wiring, loads: [Access], cells: Cells) {
   require every load in loads { is_wired_to(load, path, cells) }
 
@@ -32,8 +22,6 @@ proof fn loads_gather(ram: Ram, path: Wiring, loads: [Access], cells: Cells) {
     picked = value_of(last.terms(:reading), ram.load(path, last))
     loads_gather(ram, path, earlier, cells)
     load_picks(ram, path, last, cells)
-    carries_one_more(loads)
-    prove ram.after_loads(path, loads) == gathered | picked
     prove every byte in 0..8 {
       byte_of(gathered | picked, byte)
         == if carries(loads, byte) and cells.get(byte) is some(cell) { ram.at(cell) } else { 0 }
