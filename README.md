@@ -133,10 +133,10 @@ The proofs begin once the files have been read, and stop before the text is prin
   `layout` print.
 
 **Fields.**
-- Proved: a field is placed where its record's layout says, with its bytes at different addresses.
+- Proved: each kind of layout puts a field where it should, with its bytes at different addresses.
   It's refused as an overlap just if it would share a byte with one that's already placed.
-- Only tested: that every described field is placed under its own name, and which fields a `like`
-  record refuses.
+- Only tested: that every described field is placed, by its own record's layout and under its own
+  name, and which fields a `like` record refuses.
 
 **Identifying.**
 - Proved: the search finds every choice of candidates under which each load would return its

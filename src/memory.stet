@@ -100,6 +100,10 @@ type Placement = ordered(ByteOrder) | stored_through(Wiring)
 
 fn Placement.cells(self, field: Field) -> Cells {
   claim if succeeds { result.size == field.size and are_distinct(result) }
+  claim if self is :stored_through(path) {
+    if stored_cells(path, field) is some(cells) { succeeds and result == cells } else { fails }
+  }
+
   claim if self is :ordered(order) {
     succeeds and every byte, cell in result {
       cell == field.address + if order is :big { field.size - 1 - byte } else { byte }
