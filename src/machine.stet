@@ -21,6 +21,18 @@ spec fn cell_at(path: Wiring, access: Access, place: Int) -> u64? {
   route.reach(Spot { address: access.address, place: Place(place) })
 }
 
+spec fn with_byte(value: u64, place: Int, byte: u8) -> u64 {
+  opaque
+
+  require 0 <= place < 8
+
+  claim every each in 0..8 {
+    byte_of(result, each) == if each == place { byte } else { byte_of(value, each) }
+  } by bits
+
+  (value & ~(u64(0xff) <<% (8 * place))) | (u64(byte) <<% (8 * place))
+}
+
 // What `loadN` returns.
 spec fn Ram.load(self, path: Wiring, access: Access) -> u64 {
   claim every place in 0..8 {
@@ -29,7 +41,13 @@ spec fn Ram.load(self, path: Wiring, access: Access) -> u64 {
 
   var value = u64(0)
   for place in 0..8 {
-    if cell_at(path, access, place) is some(cell) { value |= u64(@at(cell)) << (8 * place) }
+    // The bytes below this place have been loaded. Saying so makes the proof much quicker.
+    invariant every each in 0..8 {
+      byte_of(value, each)
+        == if each < place and cell_at(path, access, each) is some(cell) { @at(cell) } else { 0 }
+    }
+
+    if cell_at(path, access, place) is some(cell) { value = with_byte(value, place, @at(cell)) }
   }
 
   value
