@@ -27,6 +27,7 @@ test "a load sees the latest memory above it, and every load of a lane counts" {
 test "a bad capture is refused" {
   expect refusal("") == "1: the capture has no loads"
   expect refusal(start) == "2: the capture has no loads"
+  expect refusal(start.replace("\n", "\r")) == "2: the capture has no loads"
   expect refusal("processor q") == "1: there's no processor called q"
   expect refusal("load8 0 = 0") == "1: expected 'processor NAME' before the first load"
   expect refusal(start + "processor p") == "3: a capture is from only one processor"

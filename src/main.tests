@@ -158,6 +158,16 @@ test "a mistake on the last line is refused with its number, and nothing is prin
   })
 }
 
+test "a comment that ends with a carriage return doesn't hide the load after it" with scenarios {
+  with_tool(() => {
+    write_file("more", concat([radio, "# From the serial console\rload8 0x200 = 0xa0\r"]))
+    expect run_command("identify prototype more") == CommandResult {
+      exit_code: 1,
+      stderr: "lanes: none of the candidates explains the capture\n",
+    }
+  })
+}
+
 test "identify names a processor alone if it has no bridges" with scenarios {
   with_tool(() => {
     start = "processor engine\nmemory 0 01{" 00".repeat(15)}\n"
