@@ -86,7 +86,7 @@ pub fn parse(text: Str, unit: Description) -> Capture {
   if capture is some(finished) and finished.evidence != Evidence {} { return finished }
 
   fail syntax.Mistake {
-    line_number: max(text.lines().size, 1),
+    line_number: syntax.last_line_number(text),
     message: "the capture has no loads",
   }
 }

@@ -8,9 +8,14 @@ pub data Mistake { line_number: Int, message: Text }
 
 pub fn refuse(message: Str) -> never { fail BadLine { message } }
 
+// A line ends with LF, CR LF or CR. This makes them all LF.
+fn with_line_feeds(text: Str) -> Text { text.replace("\r\n", "\n").replace("\r", "\n") }
+
+pub fn last_line_number(text: Str) -> Int { max(with_line_feeds(text).lines().size, 1) }
+
 // Passes on each line that isn't blank, without its comment, and adds its number to a failure.
 pub fn each_line(text: Str, handle: fn(Int, Str) fails BadLine) {
-  for index, whole in text.lines() {
+  for index, whole in with_line_feeds(text).lines() {
     (line, _) = whole.cut('#')
     if line.is_blank() { continue }
     line_number = index + 1
