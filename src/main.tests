@@ -168,6 +168,17 @@ test "a comment that ends with a carriage return doesn't hide the load after it"
   })
 }
 
+test "a line that isn't UTF-8 is refused with its number, unless that's in its comment"
+    with scenarios {
+  with_tool(() => {
+    latin1_micro = [u8(0xb5)]
+    write_file("unit", concat([dashboard, "  u8 ", latin1_micro, "s at 12"]))
+    expect run_command("paths unit") == refused("unit:34: this line isn't UTF-8 text")
+    write_file("unit", concat([dashboard, "  u8 delay at 12  # in ", latin1_micro, "s"]))
+    expect run_command("paths unit") == run_command("paths dashboard")
+  })
+}
+
 test "identify names a processor alone if it has no bridges" with scenarios {
   with_tool(() => {
     start = "processor engine\nmemory 0 01{" 00".repeat(15)}\n"
