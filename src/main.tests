@@ -233,3 +233,23 @@ test "damaged input gets an answer or a refusal, and never a panic" (position: u
     }
   })
 }
+
+test "no bytes matter in a comment, and any line of nonsense is refused with its number" (
+  bytes: List<u8>,
+) with scenarios {
+  noise = bytes.filter(byte => byte != '\n' and byte != '\r')
+  with_tool(() => {
+    for (file, command, next_line) in [
+      (prototype, "identify noisy radio", 21),
+      (radio, "identify prototype noisy", 6),
+    ] {
+      write_file("noisy", concat([file, "#", noise]))
+      expect run_command(command) == run_command("identify prototype radio")
+
+      write_file("noisy", concat([file, "?", noise]))
+      result = run_command(command)
+      expect result.exit_code == 2 and result.stdout.is_empty()
+      expect result.stderr.starts_with("lanes: noisy:{next_line}: ")
+    }
+  })
+}
