@@ -20,7 +20,8 @@
 6. A line that can't work is refused with its number, before anything is printed.
 
 ## Other rules that a user would notice
-- A line ends with LF, CR LF or CR, and a file may mix them.
+- A line ends with LF, CR LF or CR, and a file may mix them. Files are UTF-8, but a comment may hold
+  any bytes.
 - Every processor addresses the same memory from 0, and addresses have 64 bits.
 - Two fields may not share a byte of memory, even if they're in different records. `layout` and
   `recipes` check every record, whichever `-r` names.

@@ -40,8 +40,8 @@ data Refusal { message: Text }
 
 // Reads a file and passes on its text, adding the file's name to any mistake that's found in it.
 fn with_file<T: Owned>(file: cli.File, use: fn(Str) -> T fails syntax.Mistake | Refusal) -> T {
-  text = io.read_text(file.path()) catch e { fail Refusal { message: "{e}" } }
-  use(text) catch syntax.Mistake(mistake) {
+  contents = io.read(file.path()) catch e { fail Refusal { message: "{e}" } }
+  use(contents.utf8_lossy()) catch syntax.Mistake(mistake) {
     fail Refusal { message: "{file.text()}:{mistake.line_number}: {mistake.message}" }
   }
 }

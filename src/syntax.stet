@@ -8,6 +8,9 @@ pub data Mistake { line_number: Int, message: Text }
 
 pub fn refuse(message: Str) -> never { fail BadLine { message } }
 
+// What utf8_lossy leaves in place of bytes that aren't UTF-8.
+const undecoded = "\u{fffd}"
+
 // A line ends with LF, CR LF or CR. This makes them all LF.
 fn with_line_feeds(text: Str) -> Text { text.replace("\r\n", "\n").replace("\r", "\n") }
 
@@ -19,6 +22,10 @@ pub fn each_line(text: Str, handle: fn(Int, Str) fails BadLine) {
     (line, _) = whole.cut('#')
     if line.is_blank() { continue }
     line_number = index + 1
+    if line.contains(undecoded) {
+      fail Mistake { line_number, message: "this line isn't UTF-8 text" }
+    }
+
     handle(line_number, line.trim()) catch e { fail Mistake { line_number, message: e.message } }
   }
 }
