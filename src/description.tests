@@ -21,6 +21,12 @@ test "a path is composed from its processor, its bridges and their steps, in ord
   expect path.at(:bits32) is some(lanes) and lanes.forward[..4] == [9, 10, 11, 8]
 }
 
+test "crossing the two lowest address bits moves bytes, and leaves whole words alone" {
+  bridge = parse("bridge crossed\n8 32: swap-address-bits 0 1").bridges["crossed"]
+  expect bridge.at(:bits8) is some(lanes) and lanes.forward[..4] == [0, 2, 1, 3]
+  expect bridge.at(:bits32) == Permutation.straight()
+}
+
 test "a bad bridge is refused" {
   expect refusal("bridge") == "1: expected 'bridge NAME'"
   expect refusal("bridge a\n\nbridge a") == "3: there's already a bridge called a"
