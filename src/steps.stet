@@ -50,6 +50,18 @@ spec fn Step.destination(self, address: Int, position: Int, size: Int) -> Int {
 }
 
 pub fn Step.at(self, width: Width) -> Permutation {
+  // A step is only refused for a reason that's true. Which orders are accepted is only tested.
+  claim match self {
+    :straight | :reverse => succeeds
+    :swap_bytes => succeeds == (width.bits() >= 16)
+    :swap_halves => succeeds == (width.bits() >= 32)
+    :swap_words => succeeds == (width.bits() == 64)
+    :order(_) => true
+    :xor(_) | :swap_address_bits(_, _) => succeeds == every address in 0..line_size {
+      if address % width.bytes == 0 { @destination(address, 0, width.bytes) % width.bytes == 0 }
+    }
+  }
+
   claim if succeeds {
     every lane in 0..line_size {
       position = lane % width.bytes

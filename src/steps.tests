@@ -1,3 +1,4 @@
+import random
 import ./lanes { line_size }
 
 // Returns the destination of each lane, as one hex digit.
@@ -39,5 +40,24 @@ test "a step keeps the bytes of an access together" (step: Step, width: Width) {
   forward = (step.at(width) catch _ { return }).forward
   for lane in 0..line_size {
     expect forward[lane] / width.bytes == forward[lane - lane % width.bytes] / width.bytes
+  }
+}
+
+test "an order is accepted just if it names each byte once" (
+  width: Width,
+  seed: u32,
+  slip: (Place, Place)?,
+) {
+  in_order = List.filled_by(width.bytes, place => Place(place))
+  var places = copy in_order, rng = random.new(seed)
+  rng.shuffle(edit places)
+  if slip is some((at, place)) {
+    if at < places.size { places[at] = place } else { places.push(place) }
+  }
+
+  if places.sorted() == in_order {
+    expect Step.order(places).at(width).forward[..width.bytes] == places.map(place => Lane(place))
+  } else {
+    expect Step.order(places).at(width) fails :bad_order
   }
 }
