@@ -26,7 +26,9 @@
 - Two fields may not share a byte of memory, even if they're in different records. `layout` and
   `recipes` check every record, whichever `-r` names.
 - A field of a `like` record has to be one aligned access that the processor's path allows.
-- A step that would misalign an access, or that has nothing to swap at its width, is refused.
+- A step that would misalign an access is refused, and so is `swap-bytes`, `swap-halves` or
+  `swap-words` in an access with no two such parts. Exchanging two address bits that are both below
+  the width, such as 0 and 1 at 32 bits, changes nothing.
 - `paths`, `layout` and `recipes` refuse a processor that still has candidates or whose path allows
   no width, unless `-p` leaves it out. `layout` and `recipes` also refuse a record that's like it.
 - A write ignores any bits of `v` above the field's size.

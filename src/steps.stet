@@ -88,6 +88,8 @@ pub fn Step.at(self, width: Width) -> Permutation {
       flip(mask)
     }
     :swap_address_bits(a, b) => {
+      // Bits below the width are zero in an aligned address, so exchanging two changes nothing.
+      if 1 << max(a, b) < width.bytes { return Permutation.straight() }
       if 1 << min(a, b) < width.bytes { fail Misfit.misaligned }
       swap_bits(a, b)
     }

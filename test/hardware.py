@@ -70,13 +70,15 @@ class Path:
 
 def random_step(rng, width):
     size = width // 8
-    address_bits = range(size.bit_length() - 1, 4)
+    # To keep an access aligned, the bits have to be both below its width, or neither.
+    first_bit = rng.randrange(4)
+    second_bit = rng.choice([bit for bit in range(4) if (2**bit < size) == (2**first_bit < size)])
     return rng.choice([
         "straight",
         "reverse",
         "order " + " ".join(map(str, rng.sample(range(size), size))),
         f"xor {rng.randrange(0, 16, size)}",
-        f"swap-address-bits {rng.choice(address_bits)} {rng.choice(address_bits)}",
+        f"swap-address-bits {first_bit} {second_bit}",
         *["swap-bytes", "swap-halves", "swap-words"][:size.bit_length() - 1],
     ])
 
