@@ -1,3 +1,5 @@
+import sim
+
 // Its bridge moves single bytes, but leaves wider accesses where they are.
 const lopsided = """
   bridge odd
@@ -38,4 +40,15 @@ test "so are fields that only collide beyond a bridge" {
     line_number: 7,
     message: "r.b and r.a would share the byte at 0x3",
   }
+}
+
+// The bytes of heap that it takes to read a description and place its fields.
+fn heap_for(text: Str) -> Int {
+  sim.bytes_allocated(() => { _ = Memory.of(description.parse(text)) })
+}
+
+test "many records can be like a processor with a long path" {
+  var text = "bridge b\n8: straight\nprocessor p big widths 8 via{" b".repeat(500)}\n"
+  for index in 0..500 { text.add("record r{index} at {index} like p\nu8 x at 0\n") }
+  expect heap_for(text) < 2 * heap_for(text.replace("like p", "big"))
 }
