@@ -52,3 +52,22 @@ test "many records can be like a processor with a long path" {
   for index in 0..500 { text.add("record r{index} at {index} like p\nu8 x at 0\n") }
   expect heap_for(text) < 2 * heap_for(text.replace("like p", "big"))
 }
+
+// Each stage has every bridge as a candidate, except on the path that the records are like.
+fn unit_of(bridges: Int, stages: Int, records: Int, fields: Int, layout: Str) -> Text {
+  names = List.filled_by(bridges, index => "b{index}")
+  var text = names.map(name => "bridge {name}\n8: straight\n").join("")
+  text.add("processor known big widths 8 via{" b0".repeat(stages)}\n")
+  text.add("processor unknown big widths 8 via{" {names.join("|")}".repeat(stages)}\n")
+  for record in 0..records {
+    text.add("record r{record} at {record * fields} {layout}\n")
+    for field in 0..fields { text.add("u8 f{field} at {field}\n") }
+  }
+
+  text
+}
+
+test "memory grows in step with a description, whichever of its parts are many" {
+  text = unit_of(each(1, 200), each(1, 200), each(1, 200), each(1, 200), each("big", "like known"))
+  expect heap_for(text) <= 200 * text.size
+}
