@@ -19,7 +19,7 @@ pub data Processor {
 // How a record's fields lie in memory.
 pub type Layout =
   | ordered(ByteOrder)  // at their declared addresses, in this order
-  | like(Processor)     // wherever this processor's plain stores put them
+  | like(Text)          // wherever the named processor's plain stores put them
 
 pub data Field { line_number: Int, address: u64, size: ByteCount }
   where address <= u64.max_value() - u64(size - 1)
@@ -242,8 +242,10 @@ fn Description.parse_candidates(self, word: Str) -> Candidates {
 // Returns the record's name.
 fn Description.add_record(edit self, words: [Str]) -> Text {
   layout: Layout = match words {
-    [_, _, "at", _, "like", owner] =>
-      :like(@processors.get(owner) else refuse("no processor called '{owner}' is described above"))
+    [_, _, "at", _, "like", owner] => {
+      if not @processors.has(owner) { refuse("no processor called '{owner}' is described above") }
+      :like(owner)
+    }
     [_, _, "at", _, order] => :ordered(parse_order(order))
     else => refuse("expected 'record NAME at ADDRESS', and then little, big or 'like PROCESSOR'")
   }

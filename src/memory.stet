@@ -42,11 +42,12 @@ pub type Memory {
 
 // Fails if two fields would share a byte.
 pub fn Memory.of(unit: Description) -> Memory {
-  var memory = Memory {}
+  var memory = Memory {}, paths = Map<Text, Wiring>()
   for record_name, record in unit.records {
     placement: Placement = match record.layout {
       :ordered(order) => :ordered(order)
-      :like(owner) => :stored_through(owner.path())
+      :like(owner) =>
+        :stored_through(paths.get_or_insert_by(owner, () => unit.processors[owner].path()))
     }
 
     for field_name, field in record.fields {
