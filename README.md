@@ -135,8 +135,10 @@ The proofs begin once the files have been read, and stop before the text is prin
 **Fields.**
 - Proved: each kind of layout puts a field where it should, with its bytes at different addresses.
   It's refused as an overlap just if it would share a byte with one that's already placed.
+- Proved: a `like` record has a place for a field just if it's one aligned access that the path
+  allows.
 - Only tested: that every described field is placed, by its own record's layout and under its own
-  name, and which fields a `like` record refuses.
+  name, and that a `like` record gets its own processor's path.
 
 **Identifying.**
 - Proved: the search finds every choice of candidates under which each load would return its

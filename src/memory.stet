@@ -124,6 +124,10 @@ fn Placement.cells(self, field: Field) -> Cells {
 
 // Returns where one plain store of the whole field lands, or none if the path can't make it.
 fn stored_cells(path: Wiring, field: Field) -> Cells? {
+  claim (result is not none) == any width: Width {
+    path.allows(width) and width.bytes == field.size and field.address % width.bytes == 0
+  }
+
   claim if result is some(cells) { cells.size == field.size and are_distinct(cells) }
   claim if result is some(cells) {
     any route in path.routes() {
