@@ -121,6 +121,71 @@ test "identify lists every wiring that explains a capture" with scenarios {
   })
 }
 
+test "identify says how to tell the matches apart" with scenarios {
+  with_tool(() => {
+    write_file(
+      "unit",
+      """
+        bridge plain
+          8 16: straight
+        bridge crossed
+          8: straight
+          16: swap-address-bits 2 3
+        bridge narrow
+          8: straight
+        processor a big widths 8 16 via plain|crossed
+        processor b big widths 8 16 via plain|narrow
+        """,
+    )
+    loads = "memory 0{" 00".repeat(16)}\nload8 0 = 0"
+    write_file("capture", "processor a\n{loads}")
+    expect run_command("identify unit capture") == CommandResult {
+      stdout: "a via plain\na via crossed\n",
+      stderr: "lanes: to rule some out, capture a load16 at offset 4 of 16 different bytes\n",
+    }
+
+    write_file("capture", "processor b\n{loads}")
+    expect run_command("identify unit capture") == CommandResult {
+      stdout: "b via plain\nb via narrow\n",
+      stderr: "lanes: only some of these allow 16-bit accesses\n",
+    }
+  })
+}
+
+test "-r picks records, and -p can leave out a processor whose path isn't known" with scenarios {
+  with_tool(() => {
+    write_file(
+      "unit",
+      """
+        bridge plain
+          8: straight
+        bridge munge
+          8: xor 3
+        processor a big widths 8 via munge
+        processor b big widths 8 via plain
+        processor unknown big widths 8 via plain|munge
+        record r at 0 like a
+          u8 x at 0
+        record s at 4 big
+          u8 x at 0
+        record t at 8 like b
+          u8 x at 0
+        """,
+    )
+    expect run_command("layout unit -p a -r t -r r") == printed("""
+      r.x: u8 declared at 0x0, in memory at 0x3
+        a   8-bit  0x0
+      t.x: u8 declared at 0x8, in memory at 0x8
+        a   8-bit  0xb
+      """)
+    expect run_command("recipes unit -p a -r s") == printed("""
+      s.x: u8
+        a  read   v = load8(0x7);
+        a  write  store8(0x7, v);
+      """)
+  })
+}
+
 test "input that can't be used is refused, and nothing is printed" with scenarios {
   with_tool(() => {
     expect run_command("paths x") == refused("\"x\": no such file or folder")
