@@ -7,13 +7,21 @@
 - **Can a bridge split or widen an access?** Taken as no. A path allows a width only if its
   processor and each of its bridges do, and every access is aligned.
 - **What if a path can't store a field by itself?** The recipe loads the surrounding word, merges
-  the field in and stores it back, and says that this isn't atomic. It doesn't refuse.
+  the field in and stores it back, and says that this isn't atomic. It doesn't refuse. So in
+  examples/dashboard.unit, display's write of `gear` can undo engine's write of `lamps` if they
+  overlap in time. The alternative is to refuse a write that would rewrite another field.
 - **What is a captured test pattern?** Taken as the known contents of memory, and the values that
   one processor's loads returned from it.
+- **Should a captured value need its `0x`?** Taken as no: it's decimal without one, although the
+  bytes of a `memory` line are hexadecimal. So `17` typed for `0x17` can name the wrong wiring.
+- **How many candidates must `identify` handle?** Taken as up to about a billion combinations, which
+  take seconds. With `order` or `swap-address-bits`, twelve stages of ten candidates could take an
+  hour or more, even if the capture has a typo that nothing can explain, and it shows no progress.
+  The alternative is a search that works from both ends, which needs more memory and a new proof.
 
 ## Rules that must always hold
 1. A value written by one processor's recipe reads back identically through every other's.
-2. Writing one field never changes any other byte of memory.
+2. Writing one field never changes any other byte of memory, if recipes run one at a time.
 3. A recipe uses only aligned accesses, of widths that its path allows.
 4. No path loses or doubles a byte, and a field is shown where the hardware really delivers it.
 5. Every candidate wiring that explains a test pattern is listed, once, and no other is.
@@ -25,6 +33,8 @@
 - Every processor addresses the same memory from 0, and addresses have 64 bits.
 - Two fields may not share a byte of memory, even if they're in different records. `layout` and
   `recipes` check every record, whichever `-r` names.
+- Processors are shown in the order of the `-p` options, once for each. Records are always shown in
+  the description's order, and one with no fields prints nothing.
 - A field of a `like` record has to be one aligned access that the processor's path allows.
 - A step that would misalign an access is refused, and so is `swap-bytes`, `swap-halves` or
   `swap-words` in an access with no two such parts. Exchanging two address bits that are both below

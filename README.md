@@ -15,7 +15,8 @@ Build it with `stet build -o tmp/lanes`, and put tmp/ on your PATH.
 
 `-p NAME` limits the first three to a processor, and `-r NAME` limits `layout` and `recipes` to a
 record. Both can be repeated. The exit code is 0 for success, 1 if no wiring explains a capture, 2
-for input that can't be used, and 3 if output was lost.
+for input that can't be used, and 3 if output was lost. If its reader goes away, as with `| head`,
+it ends quietly with 141.
 
 ## Describing a unit
 
@@ -125,12 +126,15 @@ The proofs begin once the files have been read, and stop before the text is prin
   hardware, both by Python and by a C compiler, if there is one.
 
 **Paths and widths.**
-- Proved: no permutation loses or doubles a byte. A step that's accepted moves bytes as the table
-  above says, and keeps an access together.
+- Checked each time that a step's permutation is made: it loses or doubles no byte. It's proved that
+  composing them keeps that true.
+- Proved: a step that's accepted moves bytes as the table above says, and keeps an access together.
+  A step other than `order` is refused just if it would misalign an access, or if the access is too
+  narrow to have the two parts that it swaps.
 - Proved: a path takes each byte where its processor and then each of its bridges would, in order.
   It allows just the widths that they all have, and a recipe uses only aligned accesses of those.
-- Only tested: which steps are refused, putting the steps of one line together, and what `paths` and
-  `layout` print.
+- Only tested: which `order` steps are refused, putting the steps of one line together, and what
+  `paths` and `layout` print.
 
 **Fields.**
 - Proved: each kind of layout puts a field where it should, with its bytes at different addresses.
@@ -161,5 +165,6 @@ The tests need python3.
 
 The recipes of 20,000 fields for 8 processors take under 2 seconds. `identify` tries about 100
 million wirings a second. With bridges that only reverse, swap and xor, it skips the choices that
-repeat a dead end, so dozens of uncertain stages are no trouble. With `order` or
+repeat a dead end, so it can rule out dozens of uncertain stages in seconds. Remembering those takes
+up to about 5 MB for each stage, and it still has to print every match. With `order` or
 `swap-address-bits` it may have to try every combination.
