@@ -152,6 +152,55 @@ test "identify says how to tell the matches apart" with scenarios {
   })
 }
 
+const near_or_far = """
+  bridge near
+    8: xor 1
+  bridge far
+    8: xor 7
+  processor radio big widths 8 via near|far
+  """
+
+const from_0x10 = "10 11 12 13 14 15 16 17 18 19 1a 1b 1c 1d 1e 1f"
+const from_0x00 = "00 01 02 03 04 05 06 07 08 09 0a 0b 0c 0d 0e 0f"
+
+fn identify_radio(unit: Str, lines: Str) -> CommandResult {
+  write_file("unit", unit)
+  write_file("capture", "processor radio\n{lines}\n")
+  run_command("identify unit capture")
+}
+
+fn needs_0x(line_number: Int, word: Str) -> CommandResult {
+  refused("capture:{line_number}: '{word}' needs 0x, since a capture's numbers are hexadecimal")
+}
+
+test "a captured address or value is refused without its 0x, even if it's 0" with scenarios {
+  with_tool(() => {
+    pattern = "memory 0x200 {from_0x10}\n"
+    expect identify_radio(near_or_far, pattern + "load8 0x200 = 0x17") == printed("radio via far")
+    expect identify_radio(near_or_far, pattern + "load8 0x200 = 17") == needs_0x(3, "17")
+    expect identify_radio(near_or_far, pattern + "load8 0x200 = 0x17\nload8 513 = 0x16")
+      == needs_0x(4, "513")
+    expect identify_radio(near_or_far, "memory 512 {from_0x10}\nload8 0x200 = 0x17")
+      == needs_0x(2, "512")
+    expect identify_radio(near_or_far, "memory 0x0 {from_0x00}\nload8 0x1 = 0") == needs_0x(3, "0")
+  })
+}
+
+test "a value that's copied from paths is refused until it's given its 0x" with scenarios {
+  with_tool(() => {
+    unit = """
+      bridge plain
+        32: straight
+      bridge mirror
+        32: reverse
+      processor radio little widths 32 via plain|mirror
+      """
+    pattern = "memory 0x200 {from_0x00}\n"
+    expect identify_radio(unit, pattern + "load32 0x200 = 03020100") == needs_0x(3, "03020100")
+    expect identify_radio(unit, pattern + "load32 0x200 = 0x03020100") == printed("radio via plain")
+  })
+}
+
 test "-r picks records, and -p can leave out a processor whose path isn't known" with scenarios {
   with_tool(() => {
     write_file(
