@@ -59,6 +59,9 @@ pub type Capture {
 type Pattern = Map<u64, [u8?; line_size]>
 
 pub fn parse(text: Str, unit: Description) -> Capture {
+  // A debugger shows bare hexadecimal, which the reader of a unit's numbers would take for decimal.
+  claim never uses syntax.number
+
   var capture: Capture? = none, pattern: Pattern = Map()
   syntax.each_line(text, (_, line) => {
     words = line.words().list()

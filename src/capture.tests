@@ -40,3 +40,45 @@ test "a bad capture is refused" {
   expect refusal(start + "memory 0x20 01\nload8 0x20 = 1")
     == "4: the memory lines above have to give all 16 bytes from 0x20"
 }
+
+// A number as a person or a debugger might write it.
+data Spelling { form: Form, padding: Padding }
+type Form = with_0x | with_0x_in_capitals | bare_hexadecimal | decimal
+type Padding = Size where it <= 20
+
+fn Spelling.has_0x(self) -> Bool { @form is :with_0x | :with_0x_in_capitals }
+
+fn Spelling.of(self, number: u64) -> Text {
+  zeros = "0".repeat(@padding)
+  match @form {
+    :with_0x => "0x{zeros}{number.hex(1)}"
+    :with_0x_in_capitals => "0x{zeros}{number.hex(1).upper_ascii()}"
+    :bare_hexadecimal => "{zeros}{number.hex(1)}"
+    :decimal => "{zeros}{number}"
+  }
+}
+
+test "however its numbers are written, a capture means what its writer did or is refused" (
+  address: u64,
+  first_byte: u8,
+  source: lanes.Lane,
+  memory_address: Spelling,
+  load_address: Spelling,
+  value: Spelling,
+) {
+  bytes = List.filled_by(line_size, lane => first_byte +% u8(lane))
+  text = """
+    processor p
+    memory {memory_address.of(line_of(address))} {bytes.map(byte => byte.hex(2)).join(" ")}
+    load8 {load_address.of(address)} = {value.of(bytes[source])}
+    """
+
+  if [memory_address, load_address, value].all(spelling => spelling.has_0x()) {
+    var expected = [any_lane; line_size]
+    expected[address % line_size] = 1 << source
+    expect sources(text, :bits8) == expected
+  } else {
+    expect refusal(text).contains("needs 0x")
+    expect refusal(text).starts_with(if memory_address.has_0x() { "3: " } else { "2: " })
+  }
+}
