@@ -12,8 +12,6 @@
   overlap in time. The alternative is to refuse a write that would rewrite another field.
 - **What is a captured test pattern?** Taken as the known contents of memory, and the values that
   one processor's loads returned from it.
-- **Should a captured value need its `0x`?** Taken as no: it's decimal without one, although the
-  bytes of a `memory` line are hexadecimal. So `17` typed for `0x17` can name the wrong wiring.
 - **How many candidates must `identify` handle?** Taken as up to about a billion combinations, which
   take seconds. With `order` or `swap-address-bits`, twelve stages of ten candidates could take an
   hour or more, even if the capture has a typo that nothing can explain, and it shows no progress.
@@ -26,6 +24,8 @@
 4. No path loses or doubles a byte, and a field is shown where the hardware really delivers it.
 5. Every candidate wiring that explains a test pattern is listed, once, and no other is.
 6. A line that can't work is refused with its number, before anything is printed.
+7. Every number in a capture is read as hexadecimal, or its line is refused, apart from the width in
+   `loadN`.
 
 ## Other rules that a user would notice
 - A line ends with LF, CR LF or CR, and a file may mix them. Files are UTF-8, but a comment may hold

@@ -102,7 +102,9 @@ Then put a pattern in memory, and write down what the processor loads:
     load32 0x200 = 0xa3a2a1a0
     load8  0x204 = 0xa7
 
-Each load needs the whole aligned 16 bytes around it in the `memory` lines above it.
+Every address and every load's value has to begin with `0x`, even if it's 0, or its line is refused.
+The bytes of a `memory` line are two hexadecimal digits each, with no `0x`. Each load needs the
+whole aligned 16 bytes around it in the `memory` lines above it.
 
     $ lanes identify examples/prototype.unit examples/radio.capture
     radio via plain flipped

@@ -71,7 +71,7 @@ pub fn parse(text: Str, unit: Description) -> Capture {
         processor = unit.processors.get(name) else refuse("there's no processor called {name}")
         capture = Capture { processor }
       }
-      ["memory", address, _, ..] => fill(edit pattern, syntax.number(address), words[2..])
+      ["memory", address, _, ..] => fill(edit pattern, parse_number(address), words[2..])
       [load, address, "=", value] if load.starts_with("load") => {
         edit started = capture else refuse("expected 'processor NAME' before the first load")
         width = syntax.width(load.trim_prefix("load"))
@@ -79,7 +79,7 @@ pub fn parse(text: Str, unit: Description) -> Capture {
           refuse("{started.processor.name} has no {width.bits()}-bit loads")
         }
 
-        started.add(Load.of(pattern, width, syntax.number(address), syntax.number(value)))
+        started.add(Load.of(pattern, width, parse_number(address), parse_number(value)))
       }
       else =>
         refuse("expected 'processor NAME', 'memory ADDRESS BYTE...' or 'loadN ADDRESS = VALUE'")
@@ -101,6 +101,13 @@ fn fill(edit pattern: Pattern, start: u64, words: [Str]) {
     byte = parse_byte(word) else refuse("'{word}' isn't a byte, which is two hexadecimal digits")
     pattern.get_or_insert(line_of(address), [none; line_size])[address % line_size] = byte
   }
+}
+
+// Reads an address or a value. Without its 0x, nothing would say which base was meant.
+fn parse_number(word: Str) -> u64 {
+  digits = word.strip_prefix("0x")
+    else refuse("'{word}' needs 0x, since a capture's numbers are hexadecimal")
+  syntax.hex(digits) else refuse("'{word}' isn't a number from 0x0 to 0xffffffffffffffff")
 }
 
 fn parse_byte(word: Str) -> u8? {

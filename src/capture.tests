@@ -29,15 +29,21 @@ test "a bad capture is refused" {
   expect refusal(start) == "2: the capture has no loads"
   expect refusal(start.replace("\n", "\r")) == "2: the capture has no loads"
   expect refusal("processor q") == "1: there's no processor called q"
-  expect refusal("load8 0 = 0") == "1: expected 'processor NAME' before the first load"
+  expect refusal("load8 0x0 = 0x0") == "1: expected 'processor NAME' before the first load"
   expect refusal(start + "processor p") == "3: a capture is from only one processor"
-  expect refusal(start + "store8 0x10 = 1").starts_with("3: expected 'processor NAME', ")
-  expect refusal(start + "memory 0 100").starts_with("3: '100' isn't a byte")
+  expect refusal(start + "store8 0x10 = 0x1").starts_with("3: expected 'processor NAME', ")
+  expect refusal(start + "memory 0x0 100").starts_with("3: '100' isn't a byte")
   expect refusal(start + "memory 0xffffffffffffffff 00 01").starts_with("3: the bytes run past")
-  expect refusal(start + "load32 0x10 = 0") == "3: p has no 32-bit loads"
-  expect refusal(start + "load16 0x11 = 0") == "3: the address isn't a multiple of 2"
-  expect refusal(start + "load8 0x10 = 256") == "3: the value doesn't fit in 8 bits"
-  expect refusal(start + "memory 0x20 01\nload8 0x20 = 1")
+  expect refusal(start + "load32 0x10 = 0x0") == "3: p has no 32-bit loads"
+  expect refusal(start + "load16 0x11 = 0x0") == "3: the address isn't a multiple of 2"
+  expect refusal(start + "load8 0x10 = 0x100") == "3: the value doesn't fit in 8 bits"
+  expect refusal(start + "load8 0x10 = 0XAA").starts_with("3: '0XAA' needs 0x")
+  for word in ["0x", "0x1g", "0x-1", "0x0x1", "0x10000000000000000"] {
+    expect refusal(start + "load8 0x10 = {word}")
+      == "3: '{word}' isn't a number from 0x0 to 0xffffffffffffffff"
+  }
+
+  expect refusal(start + "memory 0x20 01\nload8 0x20 = 0x1")
     == "4: the memory lines above have to give all 16 bytes from 0x20"
 }
 

@@ -105,7 +105,7 @@ test "identify lists every wiring that explains a capture" with scenarios {
       stderr: "lanes: these wirings all move bytes alike, so no capture can tell them apart\n",
     }
 
-    write_file("less", "processor radio\nmemory 0{" 00".repeat(15)} 01\nload8 15 = 1")
+    write_file("less", "processor radio\nmemory 0x0{" 00".repeat(15)} 01\nload8 0xf = 0x1")
     expect run_command("identify prototype less") == CommandResult {
       stdout: "radio via plain plain\nradio via plain mirror\nradio via munge flipped\n"
         + "radio via mirror plain\nradio via mirror mirror\n",
@@ -137,7 +137,7 @@ test "identify says how to tell the matches apart" with scenarios {
         processor b big widths 8 16 via plain|narrow
         """,
     )
-    loads = "memory 0{" 00".repeat(16)}\nload8 0 = 0"
+    loads = "memory 0x0{" 00".repeat(16)}\nload8 0x0 = 0x0"
     write_file("capture", "processor a\n{loads}")
     expect run_command("identify unit capture") == CommandResult {
       stdout: "a via plain\na via crossed\n",
@@ -266,7 +266,7 @@ test "a mistake on the last line is refused with its number, and nothing is prin
         == refused("unit:36: trip.late and trip.time would share the byte at 0x118")
     }
 
-    write_file("capture", concat([radio, "load16 0x201 = 0"]))
+    write_file("capture", concat([radio, "load16 0x201 = 0x0"]))
     expect run_command("identify prototype capture")
       == refused("capture:6: the address isn't a multiple of 2")
   })
@@ -295,10 +295,10 @@ test "a line that isn't UTF-8 is refused with its number, unless that's in its c
 
 test "identify names a processor alone if it has no bridges" with scenarios {
   with_tool(() => {
-    start = "processor engine\nmemory 0 01{" 00".repeat(15)}\n"
-    write_file("fits", start + "load16 0 = 1")
+    start = "processor engine\nmemory 0x0 01{" 00".repeat(15)}\n"
+    write_file("fits", start + "load16 0x0 = 0x1")
     expect run_command("identify dashboard fits") == printed("engine")
-    write_file("swapped", start + "load16 0 = 0x100")
+    write_file("swapped", start + "load16 0x0 = 0x100")
     expect run_command("identify dashboard swapped").exit_code == 1
   })
 }

@@ -21,10 +21,10 @@ def capture_lines(path, line_count):
     for base in range(0, 16 * line_count, 16):
         pattern = rng.sample(range(256), 16)
         memory = dict(enumerate(pattern, base))
-        lines.append(f"memory {base} {bytes(pattern).hex(' ')}")
+        lines.append(f"memory {base:#x} {bytes(pattern).hex(' ')}")
         for width in WIDTHS:
             for address in range(base, base + 16, width // 8):
-                lines.append(f"load{width} {address} = {path.load(memory, width, address)}")
+                lines.append(f"load{width} {address:#x} = {path.load(memory, width, address):#x}")
     return lines
 
 
