@@ -235,6 +235,31 @@ test "-r picks records, and -p can leave out a processor whose path isn't known"
   })
 }
 
+test "a processor that's named twice is shown once, where it was first named" with scenarios {
+  with_tool(() => {
+    write_file(
+      "unit",
+      """
+        processor a little widths 16
+        processor b big widths 16
+        record r at 256 little
+          u16 x at 10
+        """,
+    )
+    expect run_command("recipes unit -p a -p a") == printed("""
+      r.x: u16
+        a  read   v = load16(0x10a);
+        a  write  store16(0x10a, v);
+      """)
+    expect run_command("paths unit -p b -p a -p b") == printed("""
+      b
+        16-bit  0001 0203 0405 0607 0809 0a0b 0c0d 0e0f
+      a
+        16-bit  0100 0302 0504 0706 0908 0b0a 0d0c 0f0e
+      """)
+  })
+}
+
 test "input that can't be used is refused, and nothing is printed" with scenarios {
   with_tool(() => {
     expect run_command("paths x") == refused("\"x\": no such file or folder")
