@@ -260,6 +260,47 @@ test "a processor that's named twice is shown once, where it was first named" wi
   })
 }
 
+type DashboardProcessor = engine | gauges | display | chimes
+type DashboardRecord = status | trip
+
+test "only the first mention of a name counts, and it sets a processor's place" (
+  processors: List<DashboardProcessor>,
+  records: List<DashboardRecord>,
+) with scenarios {
+  named = processors.map(processor => "{processor.name}")
+  var first_named = List<Text>()
+  for name in named { first_named.push_unique(name) }
+  each_p = named.map(name => " -p {name}").join("")
+  first_p = first_named.map(name => " -p {name}").join("")
+  each_r = records.map(record => " -r {record.name}").join("")
+  first_r = DashboardRecord.all
+    .filter(record => records.has(record))
+    .map(record => " -r {record.name}")
+    .join("")
+
+  with_tool(() => {
+    for (repeated, once) in [
+      ("paths dashboard{each_p}", "paths dashboard{first_p}"),
+      ("layout dashboard{each_p}{each_r}", "layout dashboard{first_p}{first_r}"),
+      ("recipes dashboard{each_p}{each_r}", "recipes dashboard{first_p}{first_r}"),
+    ] {
+      result = run_command(repeated)
+      expect result.exit_code == 0 and result == run_command(once)
+      expect first_named.is_empty() or processors_in(result.stdout) == first_named
+    }
+  })
+}
+
+// Lists the dashboard's processors that some output shows, in the order in which they first appear.
+fn processors_in(output: Str) -> List<Text> {
+  var shown = List<Text>()
+  for word in output.words() {
+    if DashboardProcessor.from_name(word) is not none { shown.push_unique(word) }
+  }
+
+  shown
+}
+
 test "input that can't be used is refused, and nothing is printed" with scenarios {
   with_tool(() => {
     expect run_command("paths x") == refused("\"x\": no such file or folder")
