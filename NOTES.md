@@ -26,6 +26,7 @@
 6. A line that can't work is refused with its number, before anything is printed.
 7. Every number in a capture is read as hexadecimal, or its line is refused, apart from the width in
    `loadN`.
+8. Naming a processor again changes nothing in the output.
 
 ## Other rules that a user would notice
 - A line ends with LF, CR LF or CR, and a file may mix them. Files are UTF-8, but a comment may hold
@@ -33,8 +34,7 @@
 - Every processor addresses the same memory from 0, and addresses have 64 bits.
 - Two fields may not share a byte of memory, even if they're in different records. `layout` and
   `recipes` check every record, whichever `-r` names.
-- Processors are shown in the order of the `-p` options, once for each. Records are always shown in
-  the description's order, and one with no fields prints nothing.
+- Records are always shown in the description's order, and one with no fields prints nothing.
 - A field of a `like` record has to be one aligned access that the processor's path allows.
 - A step that would misalign an access is refused, and so is `swap-bytes`, `swap-halves` or
   `swap-words` in an access with no two such parts. Exchanging two address bits that are both below

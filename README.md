@@ -14,9 +14,11 @@ Build it with `stet build -o tmp/lanes`, and put tmp/ on your PATH.
 | `lanes identify UNIT CAPTURE` | Every candidate wiring that explains the capture |
 
 `-p NAME` limits the first three to a processor, and `-r NAME` limits `layout` and `recipes` to a
-record. Both can be repeated. The exit code is 0 for success, 1 if no wiring explains a capture, 2
-for input that can't be used, and 3 if output was lost. If its reader goes away, as with `| head`,
-it ends quietly with 141.
+record. Both can be repeated. Each processor is shown once, in the order in which they're first
+named.
+
+The exit code is 0 for success, 1 if no wiring explains a capture, 2 for input that can't be used,
+and 3 if output was lost. If its reader goes away, as with `| head`, it ends quietly with 141.
 
 ## Describing a unit
 

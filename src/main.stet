@@ -46,14 +46,14 @@ fn with_file<T: Owned>(file: cli.File, use: fn(Str) -> T fails syntax.Mistake | 
   }
 }
 
-// Returns the processors with these names, or all of them if there are no names.
+// Returns the processors with these names, once each, or all of them if there are no names.
 fn choose_viewers(unit: Description, names: [Text]) -> List<Viewer> {
   if unit.processors.is_empty() { fail Refusal { message: "no processor is described" } }
   if names.is_empty() {
     return unit.processors.map((_, processor) => Viewer.of(processor))
   }
 
-  names.map(name => Viewer.of(unit.processors.get(name)
+  Set.of(names).map(name => Viewer.of(unit.processors.get(name)
     else fail Refusal { message: "there's no processor called {name}" }))
 }
 
