@@ -33,6 +33,8 @@ expect_exit 2 "$PROGRAM" paths unit --no-such-option
 if [ -w /dev/full ]; then
   expect_exit 3 sh -c '"$PROGRAM" paths unit > /dev/full'
   expect_text err 'the output is incomplete'
+  expect_exit 3 sh -c '"$PROGRAM" --help > /dev/full'
+  expect_exit 3 sh -c '"$PROGRAM" paths --help > /dev/full'
 fi
 
 expect_exit 0 "$PROGRAM" --help
