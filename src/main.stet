@@ -136,6 +136,10 @@ fn run(command: Command) -> u8 {
 }
 
 fn main() -> u8 {
+  // Nothing is printed except by io.with_stdout, which fails if its output is lost.
+  claim never uses Stdout except [io.with_stdout, cli.read, cli.report]
+  claim Console.line never called and Console.print never called  // not even by those two
+
   options = cli.read<Options>("lanes") catch e { return cli.report(e) }
   run(options.command) catch failure {
     match failure {

@@ -29,13 +29,19 @@ expect_text err 'no such file or folder'
 expect_exit 2 "$PROGRAM" paths unit --no-such-option
 [ ! -s out ]
 
-# Output that can't be written is reported.
-if [ -w /dev/full ]; then
-  expect_exit 3 sh -c '"$PROGRAM" paths unit > /dev/full'
+# Output that can't be written is reported, whatever asked for it.
+printf 'record r at 0 big\n  u8 x at 0\n' >> unit
+printf 'processor host\nmemory 0x0%s\nload64 0x0 = 0x0\n' "$(printf ' 00%.0s' $(seq 16))" > capture
+for arguments in 'paths unit' 'layout unit' 'recipes unit' 'identify unit capture' \
+    --help -h help 'paths --help' 'layout -h' 'help recipes' 'identify --help'; do
+  expect_exit 0 "$PROGRAM" $arguments
+  expect_exit 3 sh -c "\"\$PROGRAM\" $arguments >&-"
   expect_text err 'the output is incomplete'
-  expect_exit 3 sh -c '"$PROGRAM" --help > /dev/full'
-  expect_exit 3 sh -c '"$PROGRAM" paths --help > /dev/full'
-fi
+  if [ -w /dev/full ]; then
+    expect_exit 3 sh -c "\"\$PROGRAM\" $arguments > /dev/full"
+    expect_text err 'the output is incomplete'
+  fi
+done
 
 expect_exit 0 "$PROGRAM" --help
 expect_text out usage
