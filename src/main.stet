@@ -135,13 +135,23 @@ fn run(command: Command) -> u8 {
   0
 }
 
+// Returns the exit code.
+fn run_command_line() -> u8 {
+  options = cli.read<Options>("lanes", prints_help: false) catch e {
+    if e.reason is not :help { return cli.report(e) }
+    io.with_stdout(add => for line in e.help { add("{line.unquoted()}\n") })
+    return 0
+  }
+
+  run(options.command)
+}
+
 fn main() -> u8 {
   // Nothing is printed except by io.with_stdout, which fails if its output is lost.
   claim never uses Stdout except [io.with_stdout, cli.read, cli.report]
   claim Console.line never called and Console.print never called  // not even by those two
 
-  options = cli.read<Options>("lanes") catch e { return cli.report(e) }
-  run(options.command) catch failure {
+  run_command_line() catch failure {
     match failure {
       Refusal(refusal) => say(2, refusal.message)
       io.Error(e) => say(3, "the output is incomplete: {e}")

@@ -371,9 +371,22 @@ test "identify names a processor alone if it has no bridges" with scenarios {
 
 test "a reader that goes away ends the tool with 141" with scenarios {
   with_tool(() => {
-    process = start_command("paths dashboard")
-    process.close_output()
-    expect process.wait_for_exit(1m) == 141
+    for command in ["paths dashboard", "--help"] {
+      process = start_command(command)
+      process.close_output()
+      expect process.wait_for_exit(1m) == 141
+    }
+  })
+}
+
+test "help is printed for the command that it follows" with scenarios {
+  with_tool(() => {
+    expect run_command("paths --help") == printed("""
+      usage: lanes paths [options] UNIT
+      show each processor's permutation at each width
+        -p, --processor NAME  only this processor (can be repeated)
+        -h, --help
+      """)
   })
 }
 
