@@ -117,7 +117,8 @@ The last line is on standard error. If the wirings do differ, it says how to tel
 
 ## What's proved, and what's tested
 
-The proofs begin once the files have been read, and stop before the text is printed.
+Apart from those under "Input and output", the proofs begin once the files have been read, and stop
+before the text is printed.
 
 **Values read back** (src/machine.stet, which also defines what a load and a store do).
 - Proved: for any value and any contents of memory, what one processor's recipe writes is what any
@@ -160,10 +161,17 @@ The proofs begin once the files have been read, and stop before the text is prin
 allows. That's done for every size of field at every offset with every set of widths, for scattered
 fields behind random bridges, and for the printed recipes of random units.
 
-**Input.** It's proved that nothing goes to standard output when a file is refused. Reading the
-files, what's refused and its line number are only tested. Composing a known path and planning a
-recipe are proved to finish without a panic. Elsewhere, indexes and arithmetic that the compiler
-can't prove safe are checked at run time, and it's only tested that none of those checks fails.
+**Input and output.**
+- Proved: a word that's read as a capture's address or value is accepted just if it's `0x` and a
+  hexadecimal number of up to 64 bits, and one that's read as a byte just if it's two hexadecimal
+  digits. Each gets its hexadecimal value.
+- Proved: nothing goes to standard output when a file is refused.
+- Only tested: the rest of reading the files, including which word is read as what, what else is
+  refused and its line number. So are which processors `-p` shows, and the exit codes.
+
+Composing a known path and planning a recipe are proved to finish without a panic. Elsewhere,
+indexes and arithmetic that the compiler can't prove safe are checked at run time, and it's only
+tested that none of those checks fails.
 
 The tests need python3.
 

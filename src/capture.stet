@@ -105,12 +105,18 @@ fn fill(edit pattern: Pattern, start: u64, words: [Str]) {
 
 // Reads an address or a value. Without its 0x, nothing would say which base was meant.
 fn parse_number(word: Str) -> u64 {
+  claim succeeds == (word.starts_with("0x") and syntax.is_hex(word.bytes[2..]))
+  claim if succeeds { result == value_of_digits(word.bytes[2..], 16) }
+
   digits = word.strip_prefix("0x")
     else refuse("'{word}' needs 0x, since a capture's numbers are hexadecimal")
   syntax.hex(digits) else refuse("'{word}' isn't a number from 0x0 to 0xffffffffffffffff")
 }
 
 fn parse_byte(word: Str) -> u8? {
+  claim (result is not none) == (word.size == 2 and syntax.is_hex(word.bytes))
+  claim if result is some(byte) { byte == value_of_digits(word.bytes, 16) }
+
   if word.size == 2 { u8(try syntax.hex(word)) } else { none }
 }
 

@@ -44,10 +44,23 @@ pub fn number(word: Str) -> u64 {
   value else refuse("'{word}' isn't a number from 0 to 0xffffffffffffffff")
 }
 
+// Whether these are the hexadecimal digits of a number that fits in 64 bits.
+pub spec fn is_hex(digits: [u8]) -> Bool {
+  digits.size > 0
+    and (every digit in digits { digit_of(digit) < 16 })
+    and value_of_digits(digits, 16) <= u64.max_value()
+}
+
 pub fn hex(digits: Str) -> u64? {
+  claim (result is not none) == is_hex(digits.bytes)
+  claim if result is some(value) { value == value_of_digits(digits.bytes, 16) }
+
   if digits.is_empty() { return none }
   var value = u64(0)
-  for digit in digits.bytes {
+  for at, digit in digits.bytes {
+    invariant value == value_of_digits(digits.bytes[..at], 16)
+
+    proof valued_on(digits.bytes, 16, at + 1)
     value = (try value.checked_mul(16)) | u64(try digit.to_digit(16))
   }
 
