@@ -121,6 +121,7 @@ proof fn merged_bytes(ram: Ram, path: Wiring, store: Access, v: u64) {
       == if place < store.width.bytes and not store.places.has(Place(place)) { 0xff } else { 0 }
   }
 
+  // The field's value adds nothing to the spare bytes that the mask keeps.
   prove every place in 0..8 {
     if place < store.width.bytes and not store.places.has(Place(place)) {
       byte_of(moved, place) == 0
