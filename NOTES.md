@@ -1,21 +1,7 @@
 # Notes
 
 ## Open questions about the spec
-- **How low are "low address bits"?** Taken as the lowest four, so a byte never leaves its aligned
-  16-byte line. A bridge may flip or exchange those bits. It may not tie one to 0 or 1, since that
-  isn't a permutation.
-- **Can a bridge split or widen an access?** Taken as no. A path allows a width only if its
-  processor and each of its bridges do, and every access is aligned.
-- **What if a path can't store a field by itself?** The recipe loads the surrounding word, merges
-  the field in and stores it back, and says that this isn't atomic. It doesn't refuse. So in
-  examples/dashboard.unit, display's write of `gear` can undo engine's write of `lamps` if they
-  overlap in time. The alternative is to refuse a write that would rewrite another field.
-- **What is a captured test pattern?** Taken as the known contents of memory, and the values that
-  one processor's loads returned from it.
-- **How many candidates must `identify` handle?** Taken as up to about a billion combinations, which
-  take seconds. With `order` or `swap-address-bits`, twelve stages of ten candidates could take an
-  hour or more, even if the capture has a typo that nothing can explain, and it shows no progress.
-  The alternative is a search that works from both ends, which needs more memory and a new proof.
+None.
 
 ## Rules that must always hold
 1. A value written by one processor's recipe reads back identically through every other's.
@@ -29,6 +15,13 @@
 8. Naming a processor again changes nothing in the output.
 
 ## Other rules that a user would notice
+- The low address bits are bits 0 to 3, so a byte never leaves its aligned 16-byte line. A bridge
+  may flip or exchange those bits, but not tie one to 0 or 1.
+- A bridge never splits or widens an access.
+- A field that a path can't store by itself is written by load, merge and store. That's marked
+  `not atomic`, and isn't refused.
+- A capture is the known contents of memory, and one processor's loads from it.
+- About a billion combinations of candidates is enough for `identify`. It doesn't refuse more.
 - A line ends with LF, CR LF or CR, and a file may mix them. Files are UTF-8, but a comment may hold
   any bytes.
 - Every processor addresses the same memory from 0, and addresses have 64 bits.

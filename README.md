@@ -179,4 +179,5 @@ The recipes of 20,000 fields for 8 processors take under 2 seconds. `identify` t
 million wirings a second. With bridges that only reverse, swap and xor, it skips the choices that
 repeat a dead end, so it can rule out dozens of uncertain stages in seconds. Remembering those takes
 up to about 5 MB for each stage, and it still has to print every match. With `order` or
-`swap-address-bits` it may have to try every combination.
+`swap-address-bits` it may have to try every combination. It's meant for up to about a billion of
+those. More can take very long, with no sign of progress.
