@@ -110,7 +110,7 @@ fn parse_number(word: Str) -> u64 {
 
   digits = word.strip_prefix("0x")
     else refuse("'{word}' needs 0x, since a capture's numbers are hexadecimal")
-  syntax.hex(digits) else refuse("'{word}' isn't a number from 0x0 to 0xffffffffffffffff")
+  syntax.hex(digits) else syntax.refuse_number(word)
 }
 
 fn parse_byte(word: Str) -> u8? {

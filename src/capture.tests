@@ -40,7 +40,7 @@ test "a bad capture is refused" {
   expect refusal(start + "load8 0x10 = 0XAA").starts_with("3: '0XAA' needs 0x")
   for word in ["0x", "0x1g", "0x-1", "0x0x1", "0x10000000000000000"] {
     expect refusal(start + "load8 0x10 = {word}")
-      == "3: '{word}' isn't a number from 0x0 to 0xffffffffffffffff"
+      == "3: '{word}' isn't a number from 0 to 0xffffffffffffffff"
   }
 
   expect refusal(start + "memory 0x20 01\nload8 0x20 = 0x1")

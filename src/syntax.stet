@@ -41,7 +41,11 @@ pub fn name(word: Str) -> Text {
 // Reads a decimal number, or a hexadecimal one after 0x.
 pub fn number(word: Str) -> u64 {
   value = if word.strip_prefix("0x") is some(digits) { hex(digits) } else { word.to_u64() }
-  value else refuse("'{word}' isn't a number from 0 to 0xffffffffffffffff")
+  value else refuse_number(word)
+}
+
+pub fn refuse_number(word: Str) -> never {
+  refuse("'{word}' isn't a number from 0 to 0xffffffffffffffff")
 }
 
 // Whether these are the hexadecimal digits of a number that fits in 64 bits.
