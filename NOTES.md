@@ -1,18 +1,26 @@
 # Notes
 
 ## Open questions about the spec
-None.
+- Should `header` refuse a name that collides with one in a record that `-r` leaves out? For now it
+  only checks the records that it prints. So `door-lock` and `door_lock` can each get a header, and
+  a file that includes both fails to compile.
 
 ## Rules that must always hold
-1. A value written by one processor's recipe reads back identically through every other's.
-2. Writing one field never changes any other byte of memory, if recipes run one at a time.
-3. A recipe uses only aligned accesses, of widths that its path allows.
+1. What one processor writes, whole or by field, every other reads back identically, either way.
+2. Writing a field or a whole record never changes any other byte of memory, if writes run one at a
+   time.
+3. A recipe or a transfer uses only aligned accesses, of widths that its path allows.
 4. No path loses or doubles a byte, and a field is shown where the hardware really delivers it.
 5. Every candidate wiring that explains a test pattern is listed, once, and no other is.
 6. A line that can't work is refused with its number, before anything is printed.
 7. Every number in a capture is read as hexadecimal, or its line is refused, apart from the width in
    `loadN`.
 8. Naming a processor again changes nothing in the output.
+9. If a whole read overlaps one whole write and sees the `last` field change, it gets all of that
+   write's values.
+10. A header's functions make just the accesses that `transfers` and `recipes` show, in that order,
+    plus one load for each merge.
+11. Every header that's printed compiles without warnings, as C99 and as each later C.
 
 ## Other rules that a user would notice
 - The low address bits are bits 0 to 3, so a byte never leaves its aligned 16-byte line. A bridge
@@ -25,20 +33,32 @@ None.
 - A line ends with LF, CR LF or CR, and a file may mix them. Files are UTF-8, but a comment may hold
   any bytes.
 - Every processor addresses the same memory from 0, and addresses have 64 bits.
-- Two fields may not share a byte of memory, even if they're in different records. `layout` and
-  `recipes` check every record, whichever `-r` names.
+- Two fields may not share a byte of memory, even if they're in different records. `layout`,
+  `recipes`, `transfers` and `header` check that of every record, whichever `-r` names.
 - Records are always shown in the description's order, and one with no fields prints nothing.
+  It isn't in a header either, so its name isn't checked.
 - A field of a `like` record has to be one aligned access that the processor's path allows.
 - A step that would misalign an access is refused, and so is `swap-bytes`, `swap-halves` or
   `swap-words` in an access with no two such parts. Exchanging two address bits that are both below
   the width, such as 0 and 1 at 32 bits, changes nothing.
-- `paths`, `layout` and `recipes` refuse a processor that still has candidates or whose path allows
-  no width, unless `-p` leaves it out. `layout` and `recipes` also refuse a record that's like it.
+- Every command but `identify` refuses a processor that still has candidates or whose path allows no
+  width, unless it isn't shown. Those that show records also refuse a record that's like it.
 - A write ignores any bits of `v` above the field's size.
-- A load in a recipe may take in bytes outside the field or the record, so recipes are for memory,
-  and not for registers that change when they're read.
-- Among reads with the fewest loads, one with few swaps, shifts and masks is chosen. That count
+- A load in a recipe or a transfer may take in bytes outside the field or the record, so they're for
+  memory, and not for registers that change when they're read.
+- Among a field's reads with the fewest loads, one with few swaps, shifts and masks is chosen. That count
   isn't always the lowest possible.
+- A whole read's loads are the narrowest if they take in the fewest bytes in all.
+- A bridge can send accesses of two widths from one address to different bytes. If a transfer has
+  both, the narrower comes first.
+- Besides C's keywords up to C23, `header` refuses the limits that <stdint.h> defines, such as
+  `SIZE_MAX`, and `NULL`, `asm`, `linux` and `unix`, which usual builds take. It also refuses what C
+  keeps for the compiler: a name that begins with `__`, or with `_` and a capital.
+- `header` accepts a name that only the firmware's own macros or other headers would break, such as
+  `errno` or `load32`.
+- A getter returns its member's type, and a setter takes a `uint64_t`, like a recipe's `v`.
+- A file that includes two different versions of one record, such as those of two processors, fails
+  to compile. It never silently gets the first.
 - In a capture, a later `memory` line replaces the bytes of an earlier one for the loads below it.
 - A capture with no loads, or with a load that's misaligned or of a width that the processor lacks,
   is refused. A candidate that lacks the width of some load is ruled out.
