@@ -21,7 +21,8 @@ pub type Layout =
   | ordered(ByteOrder)  // at their declared addresses, in this order
   | like(Text)          // wherever the named processor's plain stores put them
 
-pub data Field { line_number: Int, address: u64, size: ByteCount }
+// A whole write stores the field that `is_last` after the others, and a whole read loads it first.
+pub data Field { line_number: Int, address: u64, size: ByteCount, is_last: Bool }
   where address <= u64.max_value() - u64(size - 1)
 
 pub data Record { base: u64, layout: Layout, fields: Map<Text, Field> = Map() }
@@ -257,12 +258,18 @@ fn Description.add_record(edit self, words: [Str]) -> Text {
 }
 
 fn Record.add_field(edit self, line_number: Int, words: [Str]) {
-  [kind, name, "at", offset] = words else refuse("expected 'TYPE NAME at OFFSET'")
+  is_last = words is [_, _, _, _, "last"]
+  [kind, name, "at", offset] =
+    words[..words.size - Int(is_last)] else refuse("expected 'TYPE NAME at OFFSET'")
   size = parse_size(kind)
   if @fields.has(name) { refuse("this record already has a field called {name}") }
   address = @base.checked_add(syntax.number(offset)) else refuse(past_the_end)
   if address > u64.max_value() - u64(size - 1) { refuse(past_the_end) }
-  @fields[syntax.name(name)] = Field { line_number, address, size }
+  if is_last and @fields.any((_, field) => field.is_last) {
+    refuse("this record already has a field that's marked last")
+  }
+
+  @fields[syntax.name(name)] = Field { line_number, address, size, is_last }
 }
 
 const past_the_end = "the field runs past the end of the 64-bit address space"

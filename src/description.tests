@@ -65,6 +65,20 @@ test "a bad record is refused" {
     == "3: this record already has a field called x"
 }
 
+test "a field's line may end with last, which is also still a name" {
+  fields = parse("record r at 0 big\nu8 last at 0\nu8 ready at 1 last").records["r"].fields
+  expect not fields["last"].is_last and fields["ready"].is_last
+  expect refusal("record r at 0 big\nu8 x at 0 " + each("first", "last last", "Last"))
+    == "2: expected 'TYPE NAME at OFFSET'"
+}
+
+test "each record may have one last field" {
+  expect refusal("record r at 0 big\nu8 x at 0 last\nrecord s at 1 big\nu8 x at 0 last")
+    == "accepted"
+  expect refusal("record r at 0 big\nu8 x at 0 last\nu8 y at 1 last")
+    == "3: this record already has a field that's marked last"
+}
+
 test "a field may end at the last address, but not after it" {
   top = "record r at 0xfffffffffffffff8 big\n"
   expect refusal(top + each("u64 x at 0", "u8 x at 7")) == "accepted"

@@ -301,6 +301,58 @@ fn processors_in(output: Str) -> List<Text> {
   shown
 }
 
+// The narrower processor can't carry `count` in one access.
+const small_and_wide = """
+  processor small little widths 8
+  processor wide big widths 8 16
+  record mail at 0x100 little
+    u8 kind at 0
+    u16 count at 2 last
+    u8 body at 4
+  """
+
+test "the commands that go field by field ignore last" with scenarios {
+  with_tool(() => {
+    write_file("unit", small_and_wide)
+    write_file("plain", small_and_wide.replace(" last", ""))
+    expect run_command("recipes unit -p small") == printed("""
+      mail.kind: u8
+        small  read   v = load8(0x100);
+        small  write  store8(0x100, v);
+      mail.count: u16
+        small  read   v = load8(0x102);
+        small  read   v |= load8(0x103) << 8;
+        small  write  store8(0x102, v);
+        small  write  store8(0x103, v >> 8);
+      mail.body: u8
+        small  read   v = load8(0x104);
+        small  write  store8(0x104, v);
+      """)
+    for command in ["paths", "layout", "recipes"] {
+      expect run_command("{command} unit") == run_command("{command} plain")
+    }
+  })
+}
+
+test "every command refuses a record's second last" with scenarios {
+  with_tool(() => {
+    write_file(
+      "unit",
+      """
+        processor a little widths 8
+        record mail at 0x100 little
+          u8 ready at 0 last
+          u8 body at 1
+          u8 done at 2 last
+        """,
+    )
+    for command in ["paths unit", "layout unit", "recipes unit", "identify unit radio"] {
+      expect run_command(command)
+        == refused("unit:5: this record already has a field that's marked last")
+    }
+  })
+}
+
 test "input that can't be used is refused, and nothing is printed" with scenarios {
   with_tool(() => {
     expect run_command("paths x") == refused("\"x\": no such file or folder")
@@ -402,6 +454,7 @@ fn damaged(file: [u8], position: u16, new_word: Str?) -> Text {
 const awkward_words: List<Text> = [
   "", "\n", "#", ":", "|", ",", "é", "0", "1", "15", "16", "64", "-1", "0x", "0xfffffffffffffff0",
   "0xffffffffffffffff", "via", "like", "order", "bridge", "record", "processor", "u64", "u24",
+  "last", "0 last",
 ]
 
 test "damaged input gets an answer or a refusal, and never a panic" (position: u16, choice: u8?)
