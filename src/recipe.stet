@@ -7,6 +7,9 @@ import ./wiring { Route, Spot, Wiring, is_aligned }
 
 pub type Direction = reading | writing
 
+// What decides between recipes that are otherwise as good.
+pub type TieBreak = fewest_operations | narrowest
+
 // A load or a store. `places` says where in it each byte of the field is, if it's there.
 pub type Access { pub readonly width: Width, pub readonly address: u64, pub readonly places: Moves }
   where address % u64(width.bytes) == 0
@@ -14,7 +17,12 @@ pub type Access { pub readonly width: Width, pub readonly address: u64, pub read
 
 // Returns the accesses of a recipe, in order of address. A read takes as few as it can. A write
 // touches as few bytes outside its field as it can, and then takes as few as that allows.
-pub fn plan(path: Wiring, cells: Cells, direction: Direction) -> List<Access> {
+pub fn plan(
+  path: Wiring,
+  cells: Cells,
+  direction: Direction,
+  tie_break: TieBreak = :fewest_operations,
+) -> List<Access> {
   proved require Width.all.any(width => path.allows(width)), are_distinct(cells)
 
   claim never panics
@@ -31,7 +39,7 @@ pub fn plan(path: Wiring, cells: Cells, direction: Direction) -> List<Access> {
     invariant every access in chosen { is_wired_to(access, path, cells) }
     invariant carry_all(chosen, cells.size)
 
-    for wide in cover(route, cells) { widen_if_better(edit chosen, wide, direction) }
+    for wide in cover(route, cells) { widen_if_better(edit chosen, wide, direction, tie_break) }
   }
 
   chosen.sort_by(access => access.address)
@@ -77,7 +85,12 @@ spec fn cell_of(access: Access, path: Wiring, byte: Int) -> u64? {
 }
 
 // Puts a wide access in place of the narrower ones inside it, if that costs less.
-fn widen_if_better(edit chosen: List<Access>, wide: Access, direction: Direction) {
+fn widen_if_better(
+  edit chosen: List<Access>,
+  wide: Access,
+  direction: Direction,
+  tie_break: TieBreak,
+) {
   claim chosen.size <= (old chosen).size + 1
   claim every access in chosen { access == wide or (old chosen).has(access) }
   claim every size in 0..=8 {
@@ -85,7 +98,7 @@ fn widen_if_better(edit chosen: List<Access>, wide: Access, direction: Direction
   }
 
   replaced = chosen.filter(narrow => wide.includes(narrow))
-  if cost([wide], direction) < cost(replaced, direction) {
+  if cost([wide], direction, tie_break) < cost(replaced, direction, tie_break) {
     chosen.retain(narrow => not wide.includes(narrow))
     chosen.push(wide)
   }
@@ -133,7 +146,7 @@ fn cover(route: Route, cells: Cells) -> List<Access> {
 }
 
 // Returns the access that holds one byte of the field, along with whatever others it holds.
-fn access_to(route: Route, cells: Cells, wanted: Size) -> Access {
+pub fn access_to(route: Route, cells: Cells, wanted: Size) -> Access {
   require wanted < cells.size
   proved require are_distinct(cells)
 
@@ -162,9 +175,14 @@ fn Access.includes(self, other: Access) -> Bool {
 }
 
 // Lower is better. Costs add up part by part, and are compared in the order of their parts.
-fn cost(accesses: [Access], direction: Direction) -> (Int, Int, Int) {
+fn cost(accesses: [Access], direction: Direction, tie_break: TieBreak) -> (Int, Int, Int) {
   spare = accesses.sum(access => access.spare_bytes().count_ones())
-  operations = accesses.sum(access => access.terms(direction).sum(term => 1 + term.operations()))
+  operations = match tie_break {
+    :fewest_operations =>
+      accesses.sum(access => access.terms(direction).sum(term => 1 + term.operations()))
+    :narrowest => 0
+  }
+
   match direction {
     :reading => (accesses.size, operations, spare)
     :writing => (spare, accesses.size, operations)

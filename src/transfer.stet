@@ -1,0 +1,82 @@
+// Chooses the loads that read all of a record's fields together, and the stores that write them.
+import ./memory { Cells, PlacedField }
+import ./recipe { Access, Direction }
+import ./shuffle { ByteSet }
+import ./steps { Width }
+import ./wiring { Wiring }
+
+// A field's share of a load or a store. `field` is its position in its record.
+pub data Piece { field: Size, access: Access }
+
+// One load or store, which each piece sees from its own field's side. They're in the fields' order.
+pub data Transfer { pieces: List<Piece> } where pieces.size > 0
+
+pub fn Transfer.width(self) -> Width { @pieces[0].access.width }
+
+pub fn Transfer.address(self) -> u64 { @pieces[0].access.address }
+
+// The bytes that aren't any piece's, and that a store has to put back as they were.
+pub fn Transfer.spare_bytes(self) -> ByteSet {
+  var spare = ByteSet(0xff)
+  for piece in @pieces { spare &= piece.access.spare_bytes() }
+  spare
+}
+
+// Returns a record's loads or stores, in the order in which they're made. A read takes the fewest
+// loads, and then the narrowest. A write touches the fewest bytes outside the fields, and then
+// takes the fewest stores.
+pub fn plan(path: Wiring, fields: [PlacedField], direction: Direction) -> List<Transfer> {
+  proved require Width.all.any(width => path.allows(width))
+
+  // No access reaches two words, so the record's bytes in each are planned as if they were a field.
+  var transfers = List<Transfer>()
+  for word, positions in fields_by_word(fields) {
+    cells = cells_in(word, fields, positions)
+    for access in recipe.plan(path, cells, direction, tie_break: :narrowest) {
+      transfers.push(share_out(access, path, fields, positions))
+    }
+  }
+
+  transfers.sort_by(transfer => (transfer.address(), transfer.width().bytes))
+  transfers
+}
+
+// A word is an aligned block of memory, as large as the widest access.
+const word_size = 8
+
+// For the address of each word that holds any of the fields, lists their positions.
+fn fields_by_word(fields: [PlacedField]) -> Map<u64, List<Size>> {
+  var words = Map<u64, List<Size>>()
+  for position, field in fields {
+    for cell in field.cells {
+      words.get_or_insert(cell - cell % word_size, []).push_unique(position)
+    }
+  }
+
+  words
+}
+
+// Returns the cells of a word that hold the fields at these positions.
+fn cells_in(word: u64, fields: [PlacedField], positions: [Size]) -> Cells {
+  var cells = List<u64>()
+  for offset in 0..word_size {
+    cell = word + u64(offset)
+    if positions.any(position => fields[position].cells.has(cell)) { cells.push(cell) }
+  }
+
+  cells
+}
+
+// Finds what an access carries of each of the fields at these positions.
+fn share_out(access: Access, path: Wiring, fields: [PlacedField], positions: [Size]) -> Transfer {
+  route = path.route(access.width) else panic("the access was planned for this path")
+  var pieces = List<Piece>()
+  for field in positions {
+    cells = fields[field].cells
+    if cells.find_where(cell => route.locate(cell).address == access.address) is some(byte) {
+      pieces.push(Piece { field, access: recipe.access_to(route, cells, byte) })
+    }
+  }
+
+  Transfer { pieces }
+}
