@@ -17,6 +17,7 @@ type Command =
   | paths(unit: cli.File, PathOptions)  // show each processor's permutation at each width
   | layout(unit: cli.File, FieldOptions)  // show where each field appears to each processor
   | recipes(unit: cli.File, FieldOptions)  // show how each processor reads and writes each field
+  | transfers(unit: cli.File, FieldOptions)  // show how each processor exchanges whole records
   | identify(unit: cli.File, capture: cli.File)  // list the wirings that explain a test pattern
 
 data PathOptions {
@@ -123,6 +124,14 @@ fn run(command: Command) -> u8 {
       io.with_stdout(
         add => for field in memory.fields {
           if options.selects(field) { add(report.recipes(field, viewers, memory)) }
+        }
+      )
+    }
+    :transfers(file, options) => {
+      (memory, viewers) = read_fields(file, options)
+      io.with_stdout(
+        add => for fields in memory.records() {
+          if options.selects(fields[0]) { add(report.transfers(fields, viewers, memory)) }
         }
       )
     }

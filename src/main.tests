@@ -98,6 +98,74 @@ test "recipes swap, merge and split as each path needs" with scenarios {
   })
 }
 
+test "transfers shows the accesses that carry each whole record" with scenarios {
+  with_tool(() => {
+    expect run_command("transfers dashboard -p chimes -p display") == printed("""
+      status
+        chimes   read   load32(0x100)  distance
+        chimes   read   load32(0x104)  speed, gear, lamps
+        chimes   write  store32(0x100)  distance
+        chimes   write  store32(0x104)  speed, gear, lamps
+        display  read   load64(0x100)  distance, speed, gear, lamps
+        display  write  store64(0x100)  distance, speed, gear, lamps
+      trip
+        chimes   read   load32(0x110)  number, fuel
+        chimes   read   load32(0x114)  time
+        chimes   read   load32(0x118)  time
+        chimes   write  store32(0x110)  number, fuel
+        chimes   write  store32(0x114)  time  // not atomic: rewrites unnamed bytes
+        chimes   write  store32(0x118)  time  // not atomic: rewrites unnamed bytes
+        display  read   load64(0x110)  number, fuel, time
+        display  read   load16(0x118)  time
+        display  write  store32(0x110)  number, fuel
+        display  write  store16(0x116)  time
+        display  write  store16(0x118)  time
+      """)
+  })
+}
+
+// Writes a unit that has the dashboard's processors, and these records in place of its own.
+fn write_dashboard_with(records: Str) {
+  write_file("unit", "{dashboard.utf8_lossy().cut_text("record status").0}{records}")
+}
+
+test "a whole write names the other records that it rewrites, even if they aren't shown"
+    with scenarios {
+  with_tool(() => {
+    write_dashboard_with("""
+      record left at 0x200 big
+        u16 level at 4
+        u8 mode at 0
+        u8 fault at 2
+      record unused at 0x300 big
+      record right at 0x200 little
+        u8 mode at 1
+      """)
+    expect run_command("transfers unit -p gauges -p display -r left -r unused") == printed("""
+      left
+        gauges   read   load32(0x200)  mode, fault
+        gauges   read   load16(0x206)  level
+        gauges   write  store8(0x201)  fault
+        gauges   write  store8(0x203)  mode
+        gauges   write  store16(0x206)  level
+        display  read   load64(0x200)  level, mode, fault
+        display  write  store32(0x200)  mode, fault  // not atomic: rewrites right.mode, unnamed bytes
+        display  write  store16(0x204)  level
+      """)
+    expect run_command("transfers unit -r unused") == CommandResult {}
+  })
+}
+
+test "transfers refuses what recipes refuses" with scenarios {
+  with_tool(() => {
+    write_file("empty", "")
+    for arguments in ["x", "empty", "prototype", "dashboard -p radio", "dashboard -r radio"] {
+      result = run_command("transfers {arguments}")
+      expect result.exit_code == 2 and result == run_command("recipes {arguments}")
+    }
+  })
+}
+
 test "identify lists every wiring that explains a capture" with scenarios {
   with_tool(() => {
     expect run_command("identify prototype radio") == CommandResult {
@@ -283,6 +351,7 @@ test "only the first mention of a name counts, and it sets a processor's place" 
       ("paths dashboard{each_p}", "paths dashboard{first_p}"),
       ("layout dashboard{each_p}{each_r}", "layout dashboard{first_p}{first_r}"),
       ("recipes dashboard{each_p}{each_r}", "recipes dashboard{first_p}{first_r}"),
+      ("transfers dashboard{each_p}{each_r}", "transfers dashboard{first_p}{first_r}"),
     ] {
       result = run_command(repeated)
       expect result.exit_code == 0 and result == run_command(once)
@@ -346,7 +415,13 @@ test "every command refuses a record's second last" with scenarios {
           u8 done at 2 last
         """,
     )
-    for command in ["paths unit", "layout unit", "recipes unit", "identify unit radio"] {
+    for command in [
+      "paths unit",
+      "layout unit",
+      "recipes unit",
+      "transfers unit",
+      "identify unit radio",
+    ] {
       expect run_command(command)
         == refused("unit:5: this record already has a field that's marked last")
     }
@@ -379,7 +454,12 @@ test "a mistake on the last line is refused with its number, and nothing is prin
       dashboard,
       "\n# Blank lines and comments count.\n  u16 late at 8\n",
     ]))
-    for command in ["layout unit", "recipes unit", "recipes unit -r status"] {
+    for command in [
+      "layout unit",
+      "recipes unit",
+      "recipes unit -r status",
+      "transfers unit -r status",
+    ] {
       expect run_command(command)
         == refused("unit:36: trip.late and trip.time would share the byte at 0x118")
     }
@@ -464,7 +544,7 @@ test "damaged input gets an answer or a refusal, and never a panic" (position: u
     write_file("unit", damaged(dashboard, position, word))
     write_file("candidates", damaged(prototype, position, word))
     write_file("capture", damaged(radio, position, word))
-    for command in ["paths unit", "layout unit", "recipes unit"] {
+    for command in ["paths unit", "layout unit", "recipes unit", "transfers unit"] {
       result = run_command(command)
       expect result.exit_code == if result.stdout.is_empty() { 2 } else { 0 }
     }

@@ -22,6 +22,9 @@ pub type PlacedField {
   // A field's bytes are all at different addresses.
   claim are_distinct(@cells)
 
+// The field's name without its record's, as in speed.
+pub fn PlacedField.own_name(self) -> Str { @name[@record.size + 1..] }
+
 pub type Memory {
   pub readonly fields: List<PlacedField> = [],
   owners: Map<u64, Size> = Map(),  // for each cell in use, its field's position in `fields`
@@ -60,6 +63,9 @@ pub fn Memory.of(unit: Description) -> Memory {
 
   memory
 }
+
+// Returns the fields of each record that has any.
+pub fn Memory.records(self) -> List<[PlacedField]> { @fields.chunks_by(field => field.record[..]) }
 
 pub fn Memory.owner(self, cell: u64) -> read PlacedField? {
   claim match result {

@@ -204,11 +204,14 @@ pub fn Access.spare_bytes(self) -> ByteSet {
 }
 
 // The addresses in memory of the spare bytes.
-pub fn Access.spare_cells(self, path: Wiring) -> List<u64> {
+pub fn Access.spare_cells(self, path: Wiring) -> List<u64> { @cells_at(@spare_bytes(), path) }
+
+// The addresses in memory of some of the access's bytes.
+pub fn Access.cells_at(self, places: ByteSet, path: Wiring) -> List<u64> {
   route = path.route(@width) else panic("the access was planned for this path")
   var cells = List<u64>()
   for place in 0..@width.bytes {
-    if not @places.has(Place(place)) {
+    if shuffle.has(places, place) {
       cells.push(route.reach(Spot { address: @address, place: Place(place) }))
     }
   }

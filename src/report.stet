@@ -5,6 +5,7 @@ import ./memory { Memory, PlacedField }
 import ./recipe { Access }
 import ./shuffle
 import ./steps { Place, Width }
+import ./transfer { Transfer }
 import ./wiring { Route, Spot, Wiring }
 
 // A processor with its composed path to memory.
@@ -93,7 +94,8 @@ pub fn recipes(field: PlacedField, viewers: [Viewer], memory: Memory) -> Text {
     }
 
     for access in recipe.plan(viewer.path, field.cells, :writing) {
-      text.add("  {name}  write  {store_statement(access)}{warning(access, viewer.path, memory)}\n")
+      comment = warning(access.spare_cells(viewer.path), memory)
+      text.add("  {name}  write  {store_statement(access)}{comment}\n")
     }
   }
 
@@ -123,11 +125,36 @@ fn store_statement(access: Access) -> Text {
 
 fn load(access: Access) -> Text { "load{access.width.bits()}({hex(access.address)})" }
 
+// Shows how each processor reads and writes all of a record's fields together.
+pub fn transfers(fields: [PlacedField], viewers: [Viewer], memory: Memory) -> Text {
+  var text = "{fields[0].record}\n"
+  name_width = longest_name(viewers)
+  for viewer in viewers {
+    name = viewer.name.pad_end(name_width)
+    for each in transfer.plan(viewer.path, fields, :reading) {
+      text.add("  {name}  read   load{cargo(each, fields)}\n")
+    }
+
+    for each in transfer.plan(viewer.path, fields, :writing) {
+      comment = warning(each.spare_cells(viewer.path), memory)
+      text.add("  {name}  write  store{cargo(each, fields)}{comment}\n")
+    }
+  }
+
+  text
+}
+
+// What follows "load" or "store", as in "32(0x104)  speed, gear".
+fn cargo(access: Transfer, fields: [PlacedField]) -> Text {
+  names = access.pieces.map(piece => fields[piece.field].own_name())
+  "{access.width().bits()}({hex(access.address())})  {names.join(", ")}"
+}
+
 // A store that puts spare bytes back would undo another processor's write to them in between.
-fn warning(store: Access, path: Wiring, memory: Memory) -> Text {
-  if store.spare_bytes() == 0 { return "" }
+fn warning(spare_cells: [u64], memory: Memory) -> Text {
+  if spare_cells.is_empty() { return "" }
   var neighbors = List<Str>()
-  for cell in store.spare_cells(path).sorted() {
+  for cell in spare_cells.sorted() {
     neighbors.push_unique(
       if memory.owner(cell) is some(field) { field.name } else { "unnamed bytes" }
     )

@@ -22,6 +22,11 @@ pub fn Transfer.spare_bytes(self) -> ByteSet {
   spare
 }
 
+// The addresses in memory of the spare bytes.
+pub fn Transfer.spare_cells(self, path: Wiring) -> List<u64> {
+  @pieces[0].access.cells_at(@spare_bytes(), path)
+}
+
 // Returns a record's loads or stores, in the order in which they're made. A read takes the fewest
 // loads, and then the narrowest. A write touches the fewest bytes outside the fields, and then
 // takes the fewest stores.
