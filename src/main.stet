@@ -9,6 +9,7 @@ import ./memory { Memory, PlacedField }
 import ./report { Viewer }
 import ./search
 import ./syntax
+import ./transfer
 
 // Works out how shared memory appears to processors whose bridges move bytes around.
 data Options { command: Command }
@@ -58,21 +59,37 @@ fn choose_viewers(unit: Description, names: [Text]) -> List<Viewer> {
     else fail Refusal { message: "there's no processor called {name}" }))
 }
 
-fn read_fields(file: cli.File, options: FieldOptions) -> (Memory, List<Viewer>) {
-  with_file(file, text => {
-    unit = description.parse(text)
-    for name in options.record {
-      if not unit.records.has(name) { fail Refusal { message: "there's no record called {name}" } }
-    }
+fn place_fields(unit: Description, options: FieldOptions) -> (Memory, List<Viewer>) {
+  for name in options.record {
+    if not unit.records.has(name) { fail Refusal { message: "there's no record called {name}" } }
+  }
 
-    memory = Memory.of(unit)
-    if memory.fields.is_empty() { fail Refusal { message: "no field is described" } }
-    (memory, choose_viewers(unit, options.processor))
-  })
+  memory = Memory.of(unit)
+  if memory.fields.is_empty() { fail Refusal { message: "no field is described" } }
+  (memory, choose_viewers(unit, options.processor))
+}
+
+fn read_fields(file: cli.File, options: FieldOptions) -> (Memory, List<Viewer>) {
+  with_file(file, text => place_fields(description.parse(text), options))
+}
+
+// Also checks that the chosen processors can exchange the chosen records whole.
+fn place_records(unit: Description, options: FieldOptions) -> (Memory, List<Viewer>) {
+  (memory, viewers) = place_fields(unit, options)
+  for fields in options.records_in(memory) {
+    for viewer in viewers { transfer.check_last(viewer.name, viewer.path, fields) }
+  }
+
+  (memory, viewers)
 }
 
 fn FieldOptions.selects(self, field: PlacedField) -> Bool {
   @record.is_empty() or @record.has(field.record)
+}
+
+// Returns the fields of each chosen record that has any.
+fn FieldOptions.records_in(self, memory: Memory) -> List<[PlacedField]> {
+  memory.records().filter(fields => @selects(fields[0]))
 }
 
 fn identify(captured: Capture) -> u8 {
@@ -128,10 +145,10 @@ fn run(command: Command) -> u8 {
       )
     }
     :transfers(file, options) => {
-      (memory, viewers) = read_fields(file, options)
+      (memory, viewers) = with_file(file, text => place_records(description.parse(text), options))
       io.with_stdout(
-        add => for fields in memory.records() {
-          if options.selects(fields[0]) { add(report.transfers(fields, viewers, memory)) }
+        add => for fields in options.records_in(memory) {
+          add(report.transfers(fields, viewers, memory))
         }
       )
     }

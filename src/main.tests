@@ -380,6 +380,55 @@ const small_and_wide = """
     u8 body at 4
   """
 
+test "the last field is loaded first and stored last" with scenarios {
+  with_tool(() => {
+    write_dashboard_with("""
+      record mail at 0x100 little
+        u32 sender at 0
+        u8 ready at 4 last
+        u8 kind at 5
+        u32 body at 8
+      """)
+    expect run_command("transfers unit -p gauges -p display") == printed("""
+      mail
+        gauges   read   load16(0x106)  ready, kind
+        gauges   read   load32(0x100)  sender
+        gauges   read   load32(0x108)  body
+        gauges   write  store32(0x100)  sender
+        gauges   write  store32(0x108)  body
+        gauges   write  store16(0x106)  ready, kind
+        display  read   load64(0x100)  sender, ready, kind
+        display  read   load32(0x108)  body
+        display  write  store32(0x100)  sender
+        display  write  store32(0x108)  body
+        display  write  store16(0x104)  ready, kind
+      """)
+  })
+}
+
+const split_count = "unit:5: mail.count is marked last, but small would split it into 2 loads"
+
+test "a last field that would be split is refused, if its record and processor are shown"
+    with scenarios {
+  with_tool(() => {
+    write_file("unit", small_and_wide)
+    expect run_command("transfers unit") == refused(split_count)
+    expect run_command("transfers unit -p wide -p small") == refused(split_count)
+    expect run_command("transfers unit -p wide") == printed("""
+      mail
+        wide  read   load16(0x102)  count
+        wide  read   load8(0x100)  kind
+        wide  read   load8(0x104)  body
+        wide  write  store8(0x100)  kind
+        wide  write  store8(0x104)  body
+        wide  write  store16(0x102)  count
+      """)
+    write_file("unit", small_and_wide + "\nrecord other at 0 big\nu8 x at 0 last")
+    expect run_command("transfers unit -p small -r other")
+      == printed("other\n  small  read   load8(0x0)  x\n  small  write  store8(0x0)  x")
+  })
+}
+
 test "the commands that go field by field ignore last" with scenarios {
   with_tool(() => {
     write_file("unit", small_and_wide)

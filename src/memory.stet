@@ -18,6 +18,8 @@ pub type PlacedField {
   pub readonly name: Text,    // as in status.speed
   pub readonly address: u64,  // as declared
   pub readonly cells: Cells,
+  pub readonly is_last: Bool,
+  pub readonly line_number: Int,
 }
   // A field's bytes are all at different addresses.
   claim are_distinct(@cells)
@@ -54,10 +56,14 @@ pub fn Memory.of(unit: Description) -> Memory {
     }
 
     for field_name, field in record.fields {
-      name = "{record_name}.{field_name}"
-      cells = placement.cells(field)
-      placed = PlacedField { record: record_name, name, address: field.address, cells }
-      memory.add(placed, field.line_number)
+      memory.add(PlacedField {
+        record: record_name,
+        name: "{record_name}.{field_name}",
+        address: field.address,
+        cells: placement.cells(field),
+        is_last: field.is_last,
+        line_number: field.line_number,
+      })
     }
   }
 
@@ -76,7 +82,7 @@ pub fn Memory.owner(self, cell: u64) -> read PlacedField? {
   @fields[try @owners.get(cell)]
 }
 
-fn Memory.add(edit self, take field: PlacedField, line_number: Int) {
+fn Memory.add(edit self, take field: PlacedField) {
   claim fails == any other in old @fields {
     any cell in field.cells { other.cells.has(cell) }
   }
@@ -86,7 +92,7 @@ fn Memory.add(edit self, take field: PlacedField, line_number: Int) {
   for cell in field.cells {
     if @owner(cell) is some(other) {
       message = "{field.name} and {other.name} would share the byte at 0x{cell.hex(1)}"
-      fail Mistake { line_number, message }
+      fail Mistake { line_number: field.line_number, message }
     }
   }
 

@@ -3,6 +3,7 @@ import ./memory { Cells, PlacedField }
 import ./recipe { Access, Direction }
 import ./shuffle { ByteSet }
 import ./steps { Width }
+import ./syntax { Mistake }
 import ./wiring { Wiring }
 
 // A field's share of a load or a store. `field` is its position in its record.
@@ -14,6 +15,10 @@ pub data Transfer { pieces: List<Piece> } where pieces.size > 0
 pub fn Transfer.width(self) -> Width { @pieces[0].access.width }
 
 pub fn Transfer.address(self) -> u64 { @pieces[0].access.address }
+
+pub fn Transfer.carries_last(self, fields: [PlacedField]) -> Bool {
+  @pieces.any(piece => fields[piece.field].is_last)
+}
 
 // The bytes that aren't any piece's, and that a store has to put back as they were.
 pub fn Transfer.spare_bytes(self) -> ByteSet {
@@ -42,8 +47,29 @@ pub fn plan(path: Wiring, fields: [PlacedField], direction: Direction) -> List<T
     }
   }
 
-  transfers.sort_by(transfer => (transfer.address(), transfer.width().bytes))
+  transfers.sort_by(each => (turn(each, fields, direction), each.address(), each.width().bytes))
   transfers
+}
+
+// The last field is loaded before the others, and stored after them.
+fn turn(transfer: Transfer, fields: [PlacedField], direction: Direction) -> Int {
+  if not transfer.carries_last(fields) { 0 } else if direction is :reading { -1 } else { 1 }
+}
+
+// Fails if the processor's loads or stores would split the record's last field, since a reader
+// could then see half of it change.
+pub fn check_last(processor: Str, path: Wiring, fields: [PlacedField]) {
+  proved require Width.all.any(width => path.allows(width))
+
+  last = fields.first_where(field => field.is_last) else return
+  for direction in Direction.all {
+    count = plan(path, fields, direction).count(each => each.carries_last(fields))
+    if count > 1 {
+      accesses = if direction is :reading { "loads" } else { "stores" }
+      message = "{last.name} is marked last, but {processor} would split it into {count} {accesses}"
+      fail Mistake { line_number: last.line_number, message }
+    }
+  }
 }
 
 // A word is an aligned block of memory, as large as the widest access.

@@ -41,6 +41,21 @@ test "accesses go by the processor's addresses, and the narrower is first at the
   expect outline(plan(path, fields, :writing)) == "8@0[1] 32@0[0] 8@15[2]"
 }
 
+test "the last field's load moves to the front and its store to the end, and the rest stay put" {
+  fields = placed("u8 a at 0\nu8 b at 8 last\nu8 c at 9\nu8 d at 16\nu8 e at 24")
+  expect outline(plan(any_width, fields, :reading)) == "16@8[1, 2] 8@0[0] 8@16[3] 8@24[4]"
+  expect outline(plan(any_width, fields, :writing)) == "8@0[0] 8@16[3] 8@24[4] 16@8[1, 2]"
+}
+
+test "a last field that only the stores would split is refused, unless its neighbors fill the gap" {
+  expect check_last("p", any_width, placed("u24 a at 0 last")) fails Mistake {
+    line_number: 2,
+    message: "r.a is marked last, but p would split it into 2 stores",
+  }
+
+  check_last("p", any_width, placed("u24 a at 0 last\nu8 b at 3"))
+}
+
 // The cells that an access touches, found from the path alone.
 fn touched(route: Route, address: u64) -> List<u64> {
   List.filled_by(route.width.bytes, place => route.reach(Spot { address, place: Place(place) }))
