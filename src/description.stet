@@ -25,7 +25,7 @@ pub type Layout =
 pub data Field { line_number: Int, address: u64, size: ByteCount, is_last: Bool }
   where address <= u64.max_value() - u64(size - 1)
 
-pub data Record { base: u64, layout: Layout, fields: Map<Text, Field> = Map() }
+pub data Record { line_number: Int, base: u64, layout: Layout, fields: Map<Text, Field> = Map() }
 
 pub data Description {
   bridges: Map<Text, Wiring> = Map(),
@@ -129,7 +129,7 @@ pub fn parse(text: Str) -> Description {
     words = line.words().list()
     match words[0] {
       "bridge" => section = :bridge(description.add_bridge(words))
-      "record" => section = :record(description.add_record(words))
+      "record" => section = :record(description.add_record(line_number, words))
       "processor" => {
         description.add_processor(line_number, words)
         section = :outside
@@ -241,7 +241,7 @@ fn Description.parse_candidates(self, word: Str) -> Candidates {
 }
 
 // Returns the record's name.
-fn Description.add_record(edit self, words: [Str]) -> Text {
+fn Description.add_record(edit self, line_number: Int, words: [Str]) -> Text {
   layout: Layout = match words {
     [_, _, "at", _, "like", owner] => {
       if not @processors.has(owner) { refuse("no processor called '{owner}' is described above") }
@@ -253,7 +253,7 @@ fn Description.add_record(edit self, words: [Str]) -> Text {
 
   name = syntax.name(words[1])
   if @records.has(name) { refuse("there's already a record called {name}") }
-  @records[name] = Record { base: syntax.number(words[3]), layout }
+  @records[name] = Record { line_number, base: syntax.number(words[3]), layout }
   name
 }
 
