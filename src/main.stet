@@ -3,8 +3,10 @@ import cli
 import io
 import system
 import ./ambiguity
+import ./c_names
 import ./capture { Capture }
 import ./description { Description }
+import ./header
 import ./memory { Memory, PlacedField }
 import ./report { Viewer }
 import ./search
@@ -19,6 +21,7 @@ type Command =
   | layout(unit: cli.File, FieldOptions)  // show where each field appears to each processor
   | recipes(unit: cli.File, FieldOptions)  // show how each processor reads and writes each field
   | transfers(unit: cli.File, FieldOptions)  // show how each processor exchanges whole records
+  | header(unit: cli.File, processor: Text, HeaderOptions)  // print a C header for a processor
   | identify(unit: cli.File, capture: cli.File)  // list the wirings that explain a test pattern
 
 data PathOptions {
@@ -30,8 +33,13 @@ data FieldOptions {
   record: List<Text>,     // only this record
 }
 
+data HeaderOptions {
+  record: List<Text>,  // only this record
+}
+
 Options is cli.Cli { command as "COMMAND" }
 PathOptions is cli.Cli { processor as "-p --processor NAME" }
+HeaderOptions is cli.Cli { record as "-r --record NAME" }
 
 FieldOptions is cli.Cli {
   processor as "-p --processor NAME", record as "-r --record NAME"
@@ -78,6 +86,17 @@ fn place_records(unit: Description, options: FieldOptions) -> (Memory, List<View
   (memory, viewers) = place_fields(unit, options)
   for fields in options.records_in(memory) {
     for viewer in viewers { transfer.check_last(viewer.name, viewer.path, fields) }
+  }
+
+  (memory, viewers)
+}
+
+// Also checks that the chosen records' names will do in C.
+fn place_for_header(unit: Description, options: FieldOptions) -> (Memory, List<Viewer>) {
+  (memory, viewers) = place_records(unit, options)
+  var declared = c_names.Declared.new()
+  for fields in options.records_in(memory) {
+    declared.add_record(fields[0].record, unit.records[fields[0].record])
   }
 
   (memory, viewers)
@@ -151,6 +170,15 @@ fn run(command: Command) -> u8 {
           add(report.transfers(fields, viewers, memory))
         }
       )
+    }
+    :header(file, processor, header_options) => {
+      options = FieldOptions { processor: [processor], record: header_options.record }
+      (memory, viewers) =
+        with_file(file, text => place_for_header(description.parse(text), options))
+      io.with_stdout(add => {
+        add(header.opening(viewers[0]))
+        for fields in options.records_in(memory) { add(header.record(fields, viewers[0], memory)) }
+      })
     }
     :identify(unit_file, capture_file) => {
       unit = with_file(unit_file, text => description.parse(text))

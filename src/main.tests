@@ -429,6 +429,70 @@ test "a last field that would be split is refused, if its record and processor a
   })
 }
 
+test "header refuses what transfers would for its processor" with scenarios {
+  with_tool(() => {
+    write_file("unit", small_and_wide)
+    write_file("empty", "")
+    expect run_command("header unit small") == refused(split_count)
+    expect run_command("header unit wide").exit_code == 0
+    for (file, rest) in [
+      ("x", "a"),
+      ("empty", "a"),
+      ("prototype", "radio"),
+      ("dashboard", "radio"),
+      ("dashboard", "engine -r radio"),
+    ] {
+      result = run_command("header {file} {rest}")
+      expect result.exit_code == 2 and result == run_command("transfers {file} -p {rest}")
+    }
+  })
+}
+
+test "header refuses the later of two names that collide, and other commands don't" with scenarios {
+  with_tool(() => {
+    write_file(
+      "unit",
+      """
+        processor a little widths 8
+        record door-lock at 0x100 little
+          u8 left-front at 0
+          u8 rear at 1
+          u8 left_front at 2
+        """,
+    )
+    expect run_command("header unit a")
+      == refused("unit:5: the header already has door_lock_get_left_front, from line 3")
+    for command in ["paths", "layout", "recipes", "transfers"] {
+      expect run_command("{command} unit").exit_code == 0
+    }
+  })
+}
+
+// Lists the structs that a header defines.
+fn structs_in(header_text: Str) -> List<Str> {
+  header_text.lines().filter_map(line => (try line.strip_prefix("struct ")).strip_suffix(" \{"))
+}
+
+test "a header has the chosen records that have fields, and only their names matter"
+    with scenarios {
+  with_tool(() => {
+    write_dashboard_with("""
+      record a at 0 big
+        u8 x at 0
+      record default at 1 big
+      record b at 1 big
+        u8 x at 0
+      record 4wd at 2 big
+        u8 x at 0
+      """)
+    expect run_command("header unit engine")
+      == refused("unit:28: 4wd can't be a name in C, since it begins with a digit")
+    expect run_command("transfers unit").exit_code == 0
+    result = run_command("header unit engine -r b -r default -r a -r b")
+    expect result.exit_code == 0 and structs_in(result.stdout) == ["a", "b"]
+  })
+}
+
 test "the commands that go field by field ignore last" with scenarios {
   with_tool(() => {
     write_file("unit", small_and_wide)
@@ -469,6 +533,7 @@ test "every command refuses a record's second last" with scenarios {
       "layout unit",
       "recipes unit",
       "transfers unit",
+      "header unit a",
       "identify unit radio",
     ] {
       expect run_command(command)
@@ -508,6 +573,7 @@ test "a mistake on the last line is refused with its number, and nothing is prin
       "recipes unit",
       "recipes unit -r status",
       "transfers unit -r status",
+      "header unit engine -r status",
     ] {
       expect run_command(command)
         == refused("unit:36: trip.late and trip.time would share the byte at 0x118")
@@ -593,7 +659,9 @@ test "damaged input gets an answer or a refusal, and never a panic" (position: u
     write_file("unit", damaged(dashboard, position, word))
     write_file("candidates", damaged(prototype, position, word))
     write_file("capture", damaged(radio, position, word))
-    for command in ["paths unit", "layout unit", "recipes unit", "transfers unit"] {
+    for command in [
+      "paths unit", "layout unit", "recipes unit", "transfers unit", "header unit chimes",
+    ] {
       result = run_command(command)
       expect result.exit_code == if result.stdout.is_empty() { 2 } else { 0 }
     }

@@ -151,7 +151,7 @@ fn cargo(access: Transfer, fields: [PlacedField]) -> Text {
 }
 
 // A store that puts spare bytes back would undo another processor's write to them in between.
-fn warning(spare_cells: [u64], memory: Memory) -> Text {
+pub fn warning(spare_cells: [u64], memory: Memory) -> Text {
   if spare_cells.is_empty() { return "" }
   var neighbors = List<Str>()
   for cell in spare_cells.sorted() {
@@ -175,6 +175,6 @@ fn longest_name(viewers: [Viewer]) -> Size { viewers.map(viewer => viewer.name.s
 
 fn type_name(field: PlacedField) -> Text { "u{8 * field.cells.size}" }
 
-fn hex(number: u64) -> Text { "0x{number.hex(1)}" }
+pub fn hex(number: u64) -> Text { "0x{number.hex(1)}" }
 
 fn width_label(route: Route) -> Text { "{route.width.bits()}-bit".pad_start(6) }

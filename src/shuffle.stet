@@ -240,8 +240,8 @@ pub fn Term.operations(self) -> Int {
 }
 
 // Writes the term as in C. If it's an operand, it gets any parentheses that a reader would want.
-pub fn Term.text(self, source: Str, is_operand: Bool) -> Text {
-  var text = if @swap is some(size) { "swap{8 * size}({source})" } else { "{source}" }
+pub fn Term.text(self, source: Str, is_operand: Bool, swap_name: Str = "swap") -> Text {
+  var text = if @swap is some(size) { "{swap_name}{8 * size}({source})" } else { "{source}" }
   if @shift > 0 { text.add(" << {8 * @shift}") }
   if @shift < 0 { text.add(" >> {-8 * @shift}") }
   if @mask is some(mask) {
@@ -252,6 +252,6 @@ pub fn Term.text(self, source: Str, is_operand: Bool) -> Text {
   if is_operand and (@shift != 0 or @mask is not none) { "({text})" } else { text }
 }
 
-pub fn expression(terms: [Term], source: Str) -> Text {
-  terms.map(term => term.text(source, is_operand: terms.size > 1)).join(" | ")
+pub fn expression(terms: [Term], source: Str, swap_name: Str = "swap") -> Text {
+  terms.map(term => term.text(source, is_operand: terms.size > 1, swap_name: swap_name)).join(" | ")
 }

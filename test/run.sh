@@ -33,7 +33,7 @@ expect_exit 2 "$PROGRAM" paths unit --no-such-option
 printf 'record r at 0 big\n  u8 x at 0\n' >> unit
 printf 'processor host\nmemory 0x0%s\nload64 0x0 = 0x0\n' "$(printf ' 00%.0s' $(seq 16))" > capture
 for arguments in 'paths unit' 'layout unit' 'recipes unit' 'identify unit capture' \
-    'transfers unit' \
+    'transfers unit' 'header unit host' \
     --help -h help 'paths --help' 'layout -h' 'help recipes' 'identify --help'; do
   expect_exit 0 "$PROGRAM" $arguments
   expect_exit 3 sh -c "\"\$PROGRAM\" $arguments >&-"

@@ -1,0 +1,163 @@
+// The C header through which one processor's firmware exchanges records.
+//
+// The firmware's loadN and storeN may be careless macros. So each is called in a statement of its
+// own, on arguments that are safe to evaluate twice, and the header's own names begin with lanes_.
+import fnv
+import ./c_names
+import ./memory { Memory, PlacedField }
+import ./recipe { Direction }
+import ./report { Viewer, hex }
+import ./shuffle
+import ./steps { ByteCount, Width }
+import ./transfer { Piece, Transfer }
+
+// What comes before the records.
+pub fn opening(viewer: Viewer) -> Text {
+  widths = viewer.path.routes().map(route => "{route.width.bits()}").join(", ")
+  """
+    // Shared records for the processor {viewer.name}, written by 'lanes header'.
+    // Before including this, define loadN(address) and storeN(address, value) for N = {widths}.
+    // They have to reach memory in the order in which they're called.
+    #include <stdint.h>
+
+    {guarded("swaps", swaps)}
+    """
+}
+
+const swaps = """
+  static inline uint64_t lanes_swap16(uint64_t lanes_bits) \{
+    return ((lanes_bits & 0xff) << 8) | ((lanes_bits >> 8) & 0xff);
+  }
+
+  static inline uint64_t lanes_swap32(uint64_t lanes_bits) \{
+    return (lanes_swap16(lanes_bits) << 16) | lanes_swap16(lanes_bits >> 16);
+  }
+
+  static inline uint64_t lanes_swap64(uint64_t lanes_bits) \{
+    return (lanes_swap32(lanes_bits) << 32) | lanes_swap32(lanes_bits >> 32);
+  }
+
+  """
+
+// Keeps code from being compiled twice, whichever headers it's in. The guard has the code's hash,
+// so a different record of the same name is an error, and isn't skipped. It's defined as itself, so
+// that it can't change a member that has its name.
+fn guarded(name: Str, code: Str) -> Text {
+  guard = "LANES_{name}_{fnv.hash_64(code).hex(16)}"
+  "#ifndef {guard}\n#define {guard} {guard}\n\n{code}\n#endif\n"
+}
+
+// A record's struct and its functions.
+pub fn record(fields: [PlacedField], viewer: Viewer, memory: Memory) -> Text {
+  name = fields[0].record
+  tag = c_names.identifier(name)
+  members = fields.map(field => "  {type_for(field.cells.size)} {member(field)};\n").join("")
+  var parts: List<Text> = [
+    "struct {tag} \{\n{members}};\n",
+    function(
+      "void {c_names.reader(name)}(struct {tag} *lanes_record)",
+      loads(
+        transfer.plan(viewer.path, fields, :reading),
+        fields,
+        field => "lanes_record->{member(field)}",
+      ),
+    ),
+    function(
+      "void {c_names.writer(name)}(const struct {tag} *lanes_record)",
+      stores(
+        transfer.plan(viewer.path, fields, :writing),
+        viewer,
+        memory,
+        position => "(uint64_t)lanes_record->{member(fields[position])}",
+      ),
+    ),
+  ]
+
+  for field in fields {
+    parts.push(getter(field, viewer))
+    parts.push(setter(field, viewer, memory))
+  }
+
+  "\n{guarded(tag, parts.join("\n"))}"
+}
+
+fn getter(field: PlacedField, viewer: Viewer) -> Text {
+  kind = type_for(field.cells.size)
+  statements = loads(recipe_for(field, viewer, :reading), [field], _ => "lanes_value")
+  function(
+    "{kind} {c_names.getter(field.record, field.own_name())}(void)",
+    "  {kind} lanes_value;\n{statements}  return lanes_value;\n",
+  )
+}
+
+fn setter(field: PlacedField, viewer: Viewer, memory: Memory) -> Text {
+  function(
+    "void {c_names.setter(field.record, field.own_name())}(uint64_t lanes_value)",
+    stores(recipe_for(field, viewer, :writing), viewer, memory, _ => "lanes_value"),
+  )
+}
+
+// A field's recipe, as the transfers of a record that has only that field.
+fn recipe_for(field: PlacedField, viewer: Viewer, direction: Direction) -> List<Transfer> {
+  accesses = recipe.plan(viewer.path, field.cells, direction)
+  accesses.map(access => Transfer { pieces: [Piece { field: 0, access }] })
+}
+
+fn function(signature: Str, body: Str) -> Text {
+  "static inline {signature} \{\n  uint64_t lanes_bits;\n{body}}\n"
+}
+
+// Returns the statements that make the loads, and put each field in its `target`.
+fn loads(transfers: [Transfer], fields: [PlacedField], target: fn(PlacedField) -> Text) -> Text {
+  var text = "", is_begun = List.filled(fields.size, false)
+  for each in transfers {
+    text.add(load(each))
+    for piece in each.pieces {
+      field = fields[piece.field]
+      assign = if is_begun[piece.field] { "|=" } else { "=" }
+      value = expression(piece, :reading, "lanes_bits")
+      text.add("  {target(field)} {assign} ({type_for(field.cells.size)})({value});\n")
+      is_begun[piece.field] = true
+    }
+  }
+
+  text
+}
+
+// Returns the statements that make the stores. `source` gives a field's value as a uint64_t.
+fn stores(transfers: [Transfer], viewer: Viewer, memory: Memory, source: fn(Size) -> Text) -> Text {
+  var text = ""
+  for each in transfers {
+    spare = each.spare_bytes()
+    if spare != 0 {
+      text.add("{load(each)}  lanes_bits &= {hex(shuffle.mask_of(spare))};\n")
+    }
+
+    for index, piece in each.pieces {
+      assign = if spare == 0 and index == 0 { "=" } else { "|=" }
+      text.add("  lanes_bits {assign} {expression(piece, :writing, source(piece.field))};\n")
+    }
+
+    arguments = "{hex(each.address())}, ({type_for(each.width().bytes)})lanes_bits"
+    comment = report.warning(each.spare_cells(viewer.path), memory)
+    text.add("  store{each.width().bits()}({arguments});{comment}\n")
+  }
+
+  text
+}
+
+fn load(access: Transfer) -> Text {
+  "  lanes_bits = load{access.width().bits()}({hex(access.address())});\n"
+}
+
+fn expression(piece: Piece, direction: Direction, source: Str) -> Text {
+  shuffle.expression(piece.access.terms(direction), source, swap_name: "lanes_swap")
+}
+
+fn member(field: PlacedField) -> Text { c_names.identifier(field.own_name()) }
+
+// The smallest of C's unsigned types that holds this many bytes.
+fn type_for(size: ByteCount) -> Text {
+  width = Width.all.first_where(each => each.bytes >= size) else panic("64 bits hold 8 bytes")
+  "uint{width.bits()}_t"
+}
