@@ -137,9 +137,29 @@ def random_unit(rng):
     return lines, paths, fields
 
 
-def sections(command):
+def random_records(rng):
+    """Like random_unit, but groups the fields by record, and also returns those that are last."""
+    lines, paths, fields = random_unit(rng)
+    records = {}
+    for name, cells in fields.items():
+        record, field = name.split(".")
+        records.setdefault(record, {})[field] = cells
+
+    # A small field is less often split, so it's more often chosen.
+    lasts = {}
+    for record, members in records.items():
+        if rng.random() < 0.7:
+            last = min(rng.choices(list(members), k=3), key=lambda field: len(members[field]))
+            start = next(at for at, line in enumerate(lines) if line.startswith(f"record {record} "))
+            at = start + 1 + list(members).index(last)
+            lines[at] += " last"
+            lasts[record] = last, at + 1
+    return lines, paths, records, lasts
+
+
+def sections(command, *options):
     """Returns the indented lines that a command prints under each heading."""
-    result = lanes(command, "unit")
+    result = lanes(command, "unit", *options)
     assert result.returncode == 0, result.stderr
     found = {}
     for line in result.stdout.splitlines():
