@@ -52,8 +52,8 @@
 - A bridge can send accesses of two widths from one address to different bytes. If a transfer has
   both, the narrower comes first.
 - Besides C's keywords up to C23, `header` refuses the limits that <stdint.h> defines, such as
-  `SIZE_MAX`, and `NULL`, `asm`, `linux` and `unix`, which usual builds take. It also refuses what C
-  keeps for the compiler: a name that begins with `__`, or with `_` and a capital.
+  `SIZE_MAX`, and `NULL`, `asm`, `i386`, `linux` and `unix`, which usual builds take. It also
+  refuses what C keeps for the compiler: a name that begins with `__`, or with `_` and a capital.
 - `header` accepts a name that only the firmware's own macros or other headers would break, such as
   `errno` or `load32`.
 - A getter returns its member's type, and a setter takes a `uint64_t`, like a recipe's `v`.

@@ -62,8 +62,8 @@ const keywords = Set<Text>.of([
   "typeof", "typeof_unqual", "union", "unsigned", "void", "volatile", "while",
 ])
 
-// Some compilers' <stdint.h> brings in NULL, and GCC and Clang define the others by default.
-const usual_macros: List<Text> = ["NULL", "linux", "unix"]
+// Some compilers' <stdint.h> brings in NULL, and GCC and Clang may define the others by default.
+const usual_macros: List<Text> = ["NULL", "i386", "linux", "unix"]
 
 // Whether <stdint.h> may define this as a type's limit or width. Its other names are types, and
 // macros that take an argument, and neither of those gets in the way of a struct or a member.
