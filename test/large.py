@@ -51,6 +51,14 @@ save("unit", lines)
 assert timed("paths", "paths", "unit").count("\n") == 8 + 20
 assert timed("layout of 20,000 fields", "layout", "unit").count("\n") == 20_000 * (1 + 20)
 assert timed("their recipes", "recipes", "unit").count(" read   ") >= 20_000 * 8
+assert timed("their transfers", "transfers", "unit").count(" write  ") >= 200 * 8 * 100
+assert timed("their header", "header", "unit", "p0").count("_get_f") == 20_000
+
+fields = [f"  u{8 * rng.randint(1, 8)} f{field} at {9 * field}" for field in range(50_000)]
+save("unit", ["processor p big widths 16 64", "record r at 0 little", *fields, "u8 z at 8 last"])
+shown = timed("transfers of one record of 50,000 fields", "transfers", "unit").splitlines()
+assert [at for at, line in enumerate(shown) if " z" in line] == [1, len(shown) - 1]
+assert timed("its header", "header", "unit", "p").count("_get_f") == 50_000
 
 check_identify("30,000 loads", bridges, [names] * 2, names[:2], 1000)
 check_identify("100 million unrelated wirings", bridges, [names] * 8, rng.choices(names, k=8), 1)
