@@ -151,7 +151,10 @@ pub fn access_to(route: Route, cells: Cells, wanted: Size) -> Access {
   proved require are_distinct(cells)
 
   claim is_wired_by(result, route, cells)
-  claim result.places[wanted] is not none
+  claim result.address == route.locate(cells[wanted]).address
+  claim every byte, cell in cells {
+    (result.places[byte] is not none) == (route.locate(cell).address == result.address)
+  }
 
   address = route.locate(cells[wanted]).address
   var places: Moves = [none; 8]

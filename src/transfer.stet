@@ -1,5 +1,5 @@
 // Chooses the loads that read all of a record's fields together, and the stores that write them.
-import ./memory { Cells, PlacedField }
+import ./memory { Cells, PlacedField, are_distinct }
 import ./recipe { Access, Direction }
 import ./shuffle { ByteSet }
 import ./steps { Width }
@@ -16,14 +16,48 @@ pub fn Transfer.width(self) -> Width { @pieces[0].access.width }
 
 pub fn Transfer.address(self) -> u64 { @pieces[0].access.address }
 
+// The pieces are all of one access, and each is wired to its own field's cells.
+pub spec fn Transfer.is_wired_to(self, path: Wiring, fields: [PlacedField]) -> Bool {
+  every piece in @pieces {
+    piece.field < fields.size
+      and piece.access.width == @width()
+      and piece.access.address == @address()
+      and recipe.is_wired_to(piece.access, path, fields[piece.field].cells)
+  }
+}
+
+// Whether it carries this byte of the field at this position.
+pub spec fn Transfer.carries(self, field: Int, byte: Int) -> Bool {
+  0 <= byte < 8 and any piece in @pieces {
+    piece.field == field and piece.access.places[byte] is not none
+  }
+}
+
+pub spec fn any_carries(transfers: [Transfer], field: Int, byte: Int) -> Bool {
+  any each in transfers { each.carries(field, byte) }
+}
+
 pub fn Transfer.carries_last(self, fields: [PlacedField]) -> Bool {
   @pieces.any(piece => fields[piece.field].is_last)
 }
 
 // The bytes that aren't any piece's, and that a store has to put back as they were.
 pub fn Transfer.spare_bytes(self) -> ByteSet {
+  claim every place in 0..8 {
+    shuffle.has(result, place)
+      == every piece in @pieces { shuffle.has(piece.access.spare_bytes(), place) }
+  }
+
   var spare = ByteSet(0xff)
-  for piece in @pieces { spare &= piece.access.spare_bytes() }
+  for at, piece in @pieces {
+    invariant every place in 0..8 {
+      shuffle.has(spare, place)
+        == every seen in @pieces[..at] { shuffle.has(seen.access.spare_bytes(), place) }
+    }
+
+    spare &= piece.access.spare_bytes()
+  }
+
   spare
 }
 
@@ -38,13 +72,32 @@ pub fn Transfer.spare_cells(self, path: Wiring) -> List<u64> {
 pub fn plan(path: Wiring, fields: [PlacedField], direction: Direction) -> List<Transfer> {
   proved require Width.all.any(width => path.allows(width))
 
-  // No access reaches two words, so the record's bytes in each are planned as if they were a field.
-  var transfers = List<Transfer>()
-  for word, positions in fields_by_word(fields) {
-    cells = cells_in(word, fields, positions)
-    for access in recipe.plan(path, cells, direction, tie_break: :narrowest) {
-      transfers.push(share_out(access, path, fields, positions))
+  claim every each in result { path.allows(each.width()) and each.is_wired_to(path, fields) }
+  claim every position, field in fields {
+    every byte in 0..field.cells.size { any_carries(result, position, byte) }
+  }
+
+  // No other field's load is before the last field's, and no other field's store is after it.
+  claim every later, second in result {
+    every first in result[..later] {
+      match direction {
+        :reading => first.carries_last(fields) or not second.carries_last(fields)
+        :writing => second.carries_last(fields) or not first.carries_last(fields)
+      }
     }
+  }
+
+  words = fields_by_word(fields)
+  var transfers = List<Transfer>()
+  for word, positions in words {
+    invariant every each in transfers { each.is_wired_to(path, fields) }
+    invariant every position, field in fields {
+      every byte, cell in field.cells {
+        _rest.has(word_of(cell)) or any_carries(transfers, position, byte)
+      }
+    }
+
+    transfers.append(plan_word(word, path, fields, positions, direction))
   }
 
   transfers.sort_by(each => (turn(each, fields, direction), each.address(), each.width().bytes))
@@ -61,6 +114,10 @@ fn turn(transfer: Transfer, fields: [PlacedField], direction: Direction) -> Int 
 pub fn check_last(processor: Str, path: Wiring, fields: [PlacedField]) {
   proved require Width.all.any(width => path.allows(width))
 
+  claim fails == any direction in Direction.all {
+    plan(path, fields, direction).count(each => each.carries_last(fields)) > 1
+  }
+
   last = fields.first_where(field => field.is_last) else return
   for direction in Direction.all {
     count = plan(path, fields, direction).count(each => each.carries_last(fields))
@@ -75,13 +132,60 @@ pub fn check_last(processor: Str, path: Wiring, fields: [PlacedField]) {
 // A word is an aligned block of memory, as large as the widest access.
 const word_size = 8
 
+fn word_of(cell: u64) -> u64 { cell - cell % word_size }
+
+// No access reaches two words, so the record's bytes in each are planned as if they were a field.
+fn plan_word(
+  word: u64,
+  path: Wiring,
+  fields: [PlacedField],
+  positions: [Size],
+  direction: Direction,
+) -> List<Transfer> {
+  proved require Width.all.any(width => path.allows(width))
+  proved require every position in positions { position < fields.size }
+
+  claim every each in result { each.is_wired_to(path, fields) }
+  claim every position in positions {
+    every byte, cell in fields[position].cells {
+      if word_of(cell) == word { any_carries(result, position, byte) }
+    }
+  }
+
+  cells = cells_in(word, fields, positions)
+  accesses = recipe.plan(path, cells, direction, tie_break: :narrowest)
+  prove every index, cell in cells {
+    every access in accesses {
+      if access.places[index] is not none { reaches(access, path, cell) }
+    }
+  }
+
+  prove every cell in cells {
+    any access in accesses { reaches(access, path, cell) }
+  }
+
+  accesses.map(access => share_out(access, path, fields, positions))
+}
+
+spec fn reaches(access: Access, path: Wiring, cell: u64) -> Bool {
+  path.route(access.width) is some(route) and route.locate(cell).address == access.address
+}
+
 // For the address of each word that holds any of the fields, lists their positions.
 fn fields_by_word(fields: [PlacedField]) -> Map<u64, List<Size>> {
+  claim every _, positions in result {
+    every position in positions { position < fields.size }
+  }
+
+  claim every position, field in fields {
+    every cell in field.cells {
+      result.get(word_of(cell)) is some(positions) and positions.has(position)
+    }
+  }
+
   var words = Map<u64, List<Size>>()
   for position, field in fields {
-    for cell in field.cells {
-      words.get_or_insert(cell - cell % word_size, []).push_unique(position)
-    }
+    for cell in field.cells { words.get_or_insert(word_of(cell), []).push_unique(position) }
   }
 
   words
@@ -89,6 +193,15 @@ fn fields_by_word(fields: [PlacedField]) -> Map<u64, List<Size>> {
 
 // Returns the cells of a word that hold the fields at these positions.
 fn cells_in(word: u64, fields: [PlacedField], positions: [Size]) -> Cells {
+  proved require every position in positions { position < fields.size }
+
+  claim are_distinct(result)
+  claim every position in positions {
+    every cell in fields[position].cells {
+      if word_of(cell) == word { result.has(cell) }
+    }
+  }
+
   var cells = List<u64>()
   for offset in 0..word_size {
     cell = word + u64(offset)
@@ -100,9 +213,35 @@ fn cells_in(word: u64, fields: [PlacedField], positions: [Size]) -> Cells {
 
 // Finds what an access carries of each of the fields at these positions.
 fn share_out(access: Access, path: Wiring, fields: [PlacedField], positions: [Size]) -> Transfer {
+  proved require every position in positions { position < fields.size }
+
+  claim result.is_wired_to(path, fields)
+  claim every position in positions {
+    every byte, cell in fields[position].cells {
+      if reaches(access, path, cell) { result.carries(position, byte) }
+    }
+  }
+
   route = path.route(access.width) else panic("the access was planned for this path")
   var pieces = List<Piece>()
-  for field in positions {
+  for at, field in positions {
+    invariant every piece in pieces {
+      piece.field < fields.size
+        and piece.access.width == access.width
+        and piece.access.address == access.address
+        and recipe.is_wired_to(piece.access, path, fields[piece.field].cells)
+    }
+
+    invariant every position in positions[..at] {
+      every byte, cell in fields[position].cells {
+        if reaches(access, path, cell) {
+          any piece in pieces {
+            piece.field == position and piece.access.places[byte] is not none
+          }
+        }
+      }
+    }
+
     cells = fields[field].cells
     if cells.find_where(cell => route.locate(cell).address == access.address) is some(byte) {
       pieces.push(Piece { field, access: recipe.access_to(route, cells, byte) })
