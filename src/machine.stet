@@ -3,11 +3,12 @@
 import ./memory { Cells, Memory, PlacedField, are_distinct }
 import ./recipe { Access, carry_all, is_wired_to, plan }
 import ./report { Viewer }
-import ./shuffle { mask_of, value_of }
+import ./shuffle { ByteSet, mask_of, value_of }
 import ./steps { Place }
+import ./transfer { Piece, Transfer, any_carries }
 import ./wiring { Spot, Wiring }
 
-part proofs/machine
+part whole_records, proofs/machine, proofs/whole_records
 
 // The contents of shared memory. A byte that isn't listed is zero.
 pub spec data Ram { bytes: SpecMap<u64, u8> }

@@ -1,0 +1,255 @@
+part of machine
+
+// Whichever piece has this place, the byte that it puts there is `wanted`.
+spec fn all_put(pieces: [Piece], values: [u64], place: Int, wanted: u8) -> Bool {
+  every piece in pieces {
+    place < piece.access.width.bytes and every byte in 0..8 {
+      if piece.access.places[byte] is some(to) and to == place {
+        byte_of(values.get(piece.field) else 0, byte) == wanted
+      }
+    }
+  }
+}
+
+spec fn fills(piece: Piece, place: Int) -> Bool {
+  any byte in 0..8 { piece.access.places[byte] is some(to) and to == place }
+}
+
+proof fn packed_byte(pieces: [Piece], values: [u64], place: Int, wanted: u8) {
+  require 0 <= place < 8, all_put(pieces, values, place, wanted)
+
+  claim byte_of(packed(pieces, values), place)
+    == if any piece in pieces { fills(piece, place) } { wanted } else { 0 }
+
+  if pieces.last() is some(last) {
+    earlier = pieces[..pieces.size - 1]
+    value = values.get(last.field) else 0
+    moved = value_of(last.access.terms(:writing), value)
+    packed_byte(earlier, values, place, wanted)
+    prove shuffle.is_moved(value, last.access.places, moved, last.access.width.bytes)
+    prove byte_of(moved, place) == if fills(last, place) { wanted } else { 0 }
+    either_has_byte(packed(earlier, values), moved, place, wanted)
+  }
+}
+
+proof fn masked_byte(loaded: u64, spare: ByteSet, moved: u64, place: Int) {
+  require 0 <= place < 8
+  require not shuffle.has(spare, place) or byte_of(moved, place) == 0
+
+  claim byte_of((loaded & mask_of(spare)) | moved, place)
+    == byte_of(if shuffle.has(spare, place) { loaded } else { moved }, place)
+
+  mask = mask_of(spare)
+  prove byte_of(mask, place) == if shuffle.has(spare, place) { 0xff } else { 0 }
+  shuffle.bytes_of_and(loaded, mask)
+  shuffle.bytes_of_or(loaded & mask, moved)
+}
+
+// Whether the transfer carries a byte of some field to or from this cell.
+spec fn moves_cell(each: Transfer, fields: [PlacedField], cell: u64) -> Bool {
+  any piece in each.pieces {
+    any byte in 0..8 {
+      piece.access.places[byte] is not none
+        and fields.get(piece.field) is some(field)
+        and field.cells.get(byte) == cell
+    }
+  }
+}
+
+// Whichever field has this cell, the byte of its value that belongs there is `wanted`.
+spec fn belongs(fields: [PlacedField], values: [u64], cell: u64, wanted: u8) -> Bool {
+  every position, field in fields {
+    every byte, own in field.cells {
+      if own == cell { byte_of(values.get(position) else 0, byte) == wanted }
+    }
+  }
+}
+
+proof fn piece_at_place(
+  path: Wiring,
+  lead: Access,
+  access: Access,
+  cells: Cells,
+  place: Int,
+  cell: u64,
+) {
+  require access.width == lead.width, access.address == lead.address
+  require is_wired_to(access, path, cells), cell_at(path, lead, place) == cell
+
+  claim every byte in 0..8 {
+    if access.places[byte] is some(to) { (to == place) == (cells.get(byte) == cell) }
+  }
+}
+
+proof fn transfer_sets_place(
+  ram: Ram,
+  path: Wiring,
+  store: Transfer,
+  fields: [PlacedField],
+  values: [u64],
+  place: Int,
+  cell: u64,
+  wanted: u8,
+) {
+  require store.is_wired_to(path, fields), belongs(fields, values, cell, wanted)
+  require 0 <= place < 8, cell_at(path, store.pieces[0].access, place) == cell
+
+  claim ram.after_transfer(path, store, values).at(cell)
+    == if moves_cell(store, fields, cell) { wanted } else { ram.at(cell) }
+
+  lead = store.pieces[0].access
+  prove every piece in store.pieces {
+    every byte in 0..8 {
+      if piece.access.places[byte] is some(to) {
+        (to == place) == (fields[piece.field].cells.get(byte) == cell)
+      }
+    }
+  } by {
+    piece_at_place(path, lead, piece.access, fields[piece.field].cells, place, cell)
+  }
+
+  is_filled = any piece in store.pieces { fills(piece, place) }
+  prove is_filled == moves_cell(store, fields, cell)
+  prove every piece in store.pieces {
+    shuffle.has(piece.access.spare_bytes(), place) == not fills(piece, place)
+  }
+
+  prove shuffle.has(store.spare_bytes(), place) == not is_filled
+  packed_byte(store.pieces, values, place, wanted)
+  masked_byte(ram.load(path, lead), store.spare_bytes(), packed(store.pieces, values), place)
+}
+
+proof fn transfer_sets_cell(
+  ram: Ram,
+  path: Wiring,
+  store: Transfer,
+  fields: [PlacedField],
+  values: [u64],
+  cell: u64,
+  wanted: u8,
+) {
+  require store.is_wired_to(path, fields), belongs(fields, values, cell, wanted)
+
+  claim ram.after_transfer(path, store, values).at(cell)
+    == if moves_cell(store, fields, cell) { wanted } else { ram.at(cell) }
+
+  lead = store.pieces[0].access
+  if range_list(0, 8).first_where(place => cell_at(path, lead, place) == cell) is some(place) {
+    transfer_sets_place(ram, path, store, fields, values, place, cell, wanted)
+  } else {
+    prove every place in 0..8 { cell_at(path, lead, place) != cell }
+    prove every piece in store.pieces {
+      every byte in 0..8 {
+        if piece.access.places[byte] is some(place) {
+          cell_at(path, lead, place) == fields[piece.field].cells.get(byte)
+        }
+      }
+    }
+
+    prove not moves_cell(store, fields, cell)
+  }
+}
+
+proof fn transfers_set_cell(
+  ram: Ram,
+  path: Wiring,
+  stores: [Transfer],
+  fields: [PlacedField],
+  values: [u64],
+  cell: u64,
+  wanted: u8,
+) {
+  require every store in stores { store.is_wired_to(path, fields) }
+  require belongs(fields, values, cell, wanted)
+
+  claim ram.after_transfers(path, stores, values).at(cell)
+    == if any store in stores { moves_cell(store, fields, cell) } { wanted } else { ram.at(cell) }
+
+  if stores.last() is some(last) {
+    earlier = stores[..stores.size - 1]
+    transfers_set_cell(ram, path, earlier, fields, values, cell, wanted)
+    before = ram.after_transfers(path, earlier, values)
+    transfer_sets_cell(before, path, last, fields, values, cell, wanted)
+  }
+}
+
+proof fn transfers_set_byte(
+  ram: Ram,
+  path: Wiring,
+  stores: [Transfer],
+  fields: [PlacedField],
+  values: [u64],
+  position: Size,
+  byte: Size,
+) {
+  require every store in stores { store.is_wired_to(path, fields) }
+  require are_apart(fields), values.size == fields.size
+  require position < fields.size, byte < fields[position].cells.size
+
+  spec cell = fields[position].cells[byte]
+  claim ram.after_transfers(path, stores, values).at(cell)
+    == if any_carries(stores, position, byte) {
+      byte_of(values[position], byte)
+    } else {
+      ram.at(cell)
+    }
+
+  prove every other, field in fields {
+    every index, own in field.cells {
+      if own == cell { other == position and index == byte }
+    }
+  }
+
+  prove every store in stores {
+    moves_cell(store, fields, cell) == store.carries(position, byte)
+  }
+
+  transfers_set_cell(ram, path, stores, fields, values, cell, byte_of(values[position], byte))
+}
+
+proof fn transfers_scatter(
+  ram: Ram,
+  path: Wiring,
+  stores: [Transfer],
+  fields: [PlacedField],
+  values: [u64],
+) {
+  require every store in stores { store.is_wired_to(path, fields) }
+  require are_apart(fields), values.size == fields.size
+
+  spec after = ram.after_transfers(path, stores, values)
+  claim every position, field in fields {
+    every byte, cell in field.cells {
+      after.at(cell)
+        == if any_carries(stores, position, byte) {
+          byte_of(values[position], byte)
+        } else {
+          ram.at(cell)
+        }
+    }
+  } by {
+    transfers_set_byte(ram, path, stores, fields, values, position, byte)
+  }
+
+  claim every cell: u64 {
+    if every field in fields { not field.cells.has(cell) } { after.at(cell) == ram.at(cell) }
+  } by {
+    transfers_set_cell(ram, path, stores, fields, values, cell, ram.at(cell))
+  }
+}
+
+proof fn parts_are_apart(whole: [PlacedField], parts: [[PlacedField]]) {
+  require are_apart(whole), identical(parts.flat_map(part => part), whole)
+
+  claim every part in parts { are_apart(part) }
+
+  if parts.last() is some(last) {
+    earlier = parts[..parts.size - 1]
+    start = earlier.flat_map(part => part)
+    prove identical(start + last, whole)
+    prove every at, field in start { identical(field, whole[at]) }
+    prove every at, field in last { identical(field, whole[start.size + at]) }
+    prove are_apart(start) and are_apart(last)
+    parts_are_apart(start, earlier)
+  }
+}
