@@ -66,3 +66,64 @@ pub proof fn records_are_apart(placed: Memory) {
 
   if placed.records() returns records { parts_are_apart(placed.fields, records) }
 }
+
+// The value of one field's `TERMS(loadN(ADDRESS))`, for those of the pieces that are that field's.
+spec fn Ram.unpacked(self, path: Wiring, pieces: [Piece], field: Int) -> u64 {
+  @after_loads(path, pieces.filter(piece => piece.field == field).map(piece => piece.access))
+}
+
+// The value of one field's member after a whole read. The first loads see memory as it is in
+// `views`, one each, and the rest see this memory.
+spec fn Ram.gathered(self, views: [Ram], path: Wiring, loads: [Transfer], field: Int) -> u64 {
+  last = loads.last() else return 0
+  seen = views.get(loads.size - 1) else self
+  @gathered(views, path, loads[..loads.size - 1], field) | seen.unpacked(path, last.pieces, field)
+}
+
+// A whole read gives each member just what that field's own recipe would.
+pub proof fn reads_each_field(ram: Ram, reader: Viewer, fields: [PlacedField], position: Size) {
+  require position < fields.size
+
+  spec alone = ram.after_loads(reader.path, plan(reader.path, fields[position].cells, :reading))
+  claim if transfer.plan(reader.path, fields, :reading) returns loads {
+    ram.gathered([], reader.path, loads, position) == alone
+  }
+
+  if transfer.plan(reader.path, fields, :reading) returns loads {
+    transfers_gather(ram, [], reader.path, loads, fields, position, ram)
+    reads_its_field(ram, reader, fields[position])
+    same_bytes_are_equal(ram.gathered([], reader.path, loads, position), alone)
+  }
+}
+
+// What any processor writes whole, any other reads back, cut to each field's size. With
+// `value_reads_back` and `reads_each_field`, that covers every mix of whole and by field.
+pub proof fn record_reads_back(
+  ram: Ram,
+  writer: Viewer,
+  reader: Viewer,
+  fields: [PlacedField],
+  values: [u64],
+  position: Size,
+) {
+  require are_apart(fields), values.size == fields.size, position < fields.size
+
+  spec cells = fields[position].cells
+  spec wanted = low_bytes(values[position], cells.size)
+  claim if transfer.plan(writer.path, fields, :writing) returns stores
+      and transfer.plan(reader.path, fields, :reading) returns loads
+      and plan(reader.path, cells, :reading) returns own_loads {
+    after = ram.after_transfers(writer.path, stores, values)
+    after.gathered([], reader.path, loads, position) == wanted
+      and after.after_loads(reader.path, own_loads) == wanted
+  }
+
+  if transfer.plan(writer.path, fields, :writing) returns stores {
+    after = ram.after_transfers(writer.path, stores, values)
+    writes_only_its_record(ram, writer, fields, values)
+    reads_its_field(after, reader, fields[position])
+    reads_each_field(after, reader, fields, position)
+    bytes_of_low(values[position], cells.size)
+    same_bytes_are_equal(after.after_loads(reader.path, plan(reader.path, cells, :reading)), wanted)
+  }
+}

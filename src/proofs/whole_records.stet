@@ -253,3 +253,87 @@ proof fn parts_are_apart(whole: [PlacedField], parts: [[PlacedField]]) {
     parts_are_apart(start, earlier)
   }
 }
+
+proof fn pieces_gather(
+  ram: Ram,
+  path: Wiring,
+  load: Transfer,
+  fields: [PlacedField],
+  position: Size,
+) {
+  require load.is_wired_to(path, fields), position < fields.size
+
+  claim every byte in 0..8 {
+    byte_of(ram.unpacked(path, load.pieces, position), byte)
+      == if load.carries(position, byte) and fields[position].cells.get(byte) is some(cell) {
+        ram.at(cell)
+      } else {
+        0
+      }
+  }
+
+  accesses = load.pieces.filter(piece => piece.field == position).map(piece => piece.access)
+  loads_gather(ram, path, accesses, fields[position].cells)
+  prove every byte in 0..8 { carries(accesses, byte) == load.carries(position, byte) }
+}
+
+// Each load that carries a byte of the field finds it as it is in `source`.
+spec fn Ram.agrees(
+  self,
+  views: [Ram],
+  loads: [Transfer],
+  cells: Cells,
+  position: Int,
+  source: Ram,
+) -> Bool {
+  every at, load in loads {
+    every byte, cell in cells {
+      if load.carries(position, byte) { (views.get(at) else self).at(cell) == source.at(cell) }
+    }
+  }
+}
+
+proof fn transfers_gather(
+  ram: Ram,
+  views: [Ram],
+  path: Wiring,
+  loads: [Transfer],
+  fields: [PlacedField],
+  position: Size,
+  source: Ram,
+) {
+  require every load in loads { load.is_wired_to(path, fields) }
+  require position < fields.size, ram.agrees(views, loads, fields[position].cells, position, source)
+
+  spec cells = fields[position].cells
+  claim every byte in 0..8 {
+    byte_of(ram.gathered(views, path, loads, position), byte)
+      == if any_carries(loads, position, byte) and cells.get(byte) is some(cell) {
+        source.at(cell)
+      } else {
+        0
+      }
+  }
+
+  if loads.last() is some(last) {
+    earlier = loads[..loads.size - 1]
+    seen = views.get(loads.size - 1) else ram
+    so_far = ram.gathered(views, path, earlier, position)
+    picked = seen.unpacked(path, last.pieces, position)
+    transfers_gather(ram, views, path, earlier, fields, position, source)
+    pieces_gather(seen, path, last, fields, position)
+    prove every byte in 0..8 {
+      byte_of(so_far | picked, byte)
+        == if any_carries(loads, position, byte) and cells.get(byte) is some(cell) {
+          source.at(cell)
+        } else {
+          0
+        }
+    } by {
+      wanted = if cells.get(byte) is some(cell) { source.at(cell) } else { 0 }
+      prove any_carries(loads, position, byte)
+        == (any_carries(earlier, position, byte) or last.carries(position, byte))
+      either_has_byte(so_far, picked, byte, wanted)
+    }
+  }
+}
