@@ -37,7 +37,13 @@ pub spec fn any_carries(transfers: [Transfer], field: Int, byte: Int) -> Bool {
   any each in transfers { each.carries(field, byte) }
 }
 
-pub fn Transfer.carries_last(self, fields: [PlacedField]) -> Bool {
+pub spec fn Transfer.has_last(self, fields: [PlacedField]) -> Bool {
+  any piece in @pieces { fields.get(piece.field) is some(field) and field.is_last }
+}
+
+fn Transfer.carries_last(self, fields: [PlacedField]) -> Bool {
+  claim result == @has_last(fields)
+
   @pieces.any(piece => fields[piece.field].is_last)
 }
 
@@ -81,8 +87,8 @@ pub fn plan(path: Wiring, fields: [PlacedField], direction: Direction) -> List<T
   claim every later, second in result {
     every first in result[..later] {
       match direction {
-        :reading => first.carries_last(fields) or not second.carries_last(fields)
-        :writing => second.carries_last(fields) or not first.carries_last(fields)
+        :reading => first.has_last(fields) or not second.has_last(fields)
+        :writing => second.has_last(fields) or not first.has_last(fields)
       }
     }
   }
@@ -115,7 +121,7 @@ pub fn check_last(processor: Str, path: Wiring, fields: [PlacedField]) {
   proved require Width.all.any(width => path.allows(width))
 
   claim fails == any direction in Direction.all {
-    plan(path, fields, direction).count(each => each.carries_last(fields)) > 1
+    plan(path, fields, direction).count(each => each.has_last(fields)) > 1
   }
 
   last = fields.first_where(field => field.is_last) else return

@@ -127,3 +127,89 @@ pub proof fn record_reads_back(
     same_bytes_are_equal(after.after_loads(reader.path, plan(reader.path, cells, :reading)), wanted)
   }
 }
+
+// Memory goes through these views as the stores are made. `made` counts those that each one has.
+spec fn Ram.passes_through(
+  self,
+  views: [Ram],
+  made: [Size],
+  path: Wiring,
+  stores: [Transfer],
+  values: [u64],
+) -> Bool {
+  views.size == made.size and every at, count in made {
+    made[0] <= count <= stores.size and views[at] == @after_transfers(path, stores[..count], values)
+  }
+}
+
+// If a whole read overlaps a whole write, and its last field isn't what was there before, then each
+// of its fields has that write's value. Each load may come at any point of the write, so long as
+// none is earlier than the first.
+pub proof fn last_brings_the_rest(
+  ram: Ram,
+  writer: Viewer,
+  reader: Viewer,
+  fields: [PlacedField],
+  values: [u64],
+  views: [Ram],
+  made: [Size],
+  last: Size,
+  position: Size,
+) {
+  require are_apart(fields), values.size == fields.size, position < fields.size
+  require last < fields.size, fields[last].is_last
+
+  claim if transfer.check_last(writer.name, writer.path, fields) returns _
+      and transfer.check_last(reader.name, reader.path, fields) returns _
+      and transfer.plan(writer.path, fields, :writing) returns stores
+      and transfer.plan(reader.path, fields, :reading) returns loads
+      and views.size == loads.size
+      and ram.passes_through(views, made, writer.path, stores, values) {
+    ram.gathered(views, reader.path, loads, last) == ram.gathered([], reader.path, loads, last)
+      or ram.gathered(views, reader.path, loads, position)
+        == low_bytes(values[position], fields[position].cells.size)
+  }
+
+  if transfer.check_last(writer.name, writer.path, fields) returns _
+      and transfer.check_last(reader.name, reader.path, fields) returns _
+      and transfer.plan(writer.path, fields, :writing) returns stores
+      and transfer.plan(reader.path, fields, :reading) returns loads
+      and views.size == loads.size
+      and ram.passes_through(views, made, writer.path, stores, values) {
+    prove any_carries(loads, last, 0)
+    if made[0] == stores.size {
+      prove stores[..stores.size] == stores
+      after = ram.after_transfers(writer.path, stores, values)
+      prove every view in views { view == after }
+      writes_only_its_record(ram, writer, fields, values)
+      transfers_gather(ram, views, reader.path, loads, fields, position, after)
+      bytes_of_low(values[position], fields[position].cells.size)
+      same_bytes_are_equal(
+        ram.gathered(views, reader.path, loads, position),
+        low_bytes(values[position], fields[position].cells.size),
+      )
+    } else {
+      prove stores.count(each => each.has_last(fields)) <= 1
+      prove loads.count(each => each.has_last(fields)) <= 1
+      prove every at in 0..made[0] { not stores[at].has_last(fields) } by {
+        counts_both(stores, fields, at, stores.size - 1)
+      }
+
+      prove every at in 1..loads.size { not loads[at].has_last(fields) } by {
+        counts_both(loads, fields, 0, at)
+      }
+
+      early_read_sees_no_change(
+        ram,
+        views,
+        writer.path,
+        stores[..made[0]],
+        reader.path,
+        loads,
+        fields,
+        values,
+        last,
+      )
+    }
+  }
+}

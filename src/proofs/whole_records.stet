@@ -337,3 +337,46 @@ proof fn transfers_gather(
     }
   }
 }
+
+proof fn counts_both(transfers: [Transfer], fields: [PlacedField], a: Int, b: Int) {
+  require 0 <= a < b < transfers.size
+
+  claim if transfers[a].has_last(fields) and transfers[b].has_last(fields) {
+    transfers.count(each => each.has_last(fields)) > 1
+  }
+}
+
+// Only the first load has the last field, and it comes after stores that don't.
+proof fn early_read_sees_no_change(
+  ram: Ram,
+  views: [Ram],
+  writer: Wiring,
+  stores: [Transfer],
+  reader: Wiring,
+  loads: [Transfer],
+  fields: [PlacedField],
+  values: [u64],
+  last: Size,
+) {
+  require are_apart(fields), values.size == fields.size, last < fields.size, fields[last].is_last
+  require every store in stores {
+    store.is_wired_to(writer, fields) and not store.has_last(fields)
+  }
+
+  require every load in loads { load.is_wired_to(reader, fields) }
+  require every at in 1..loads.size { not loads[at].has_last(fields) }
+  require views.size > 0, views[0] == ram.after_transfers(writer, stores, values)
+
+  claim ram.gathered(views, reader, loads, last) == ram.gathered([], reader, loads, last)
+
+  prove every byte in 0..8 { not any_carries(stores, last, byte) }
+
+  transfers_scatter(ram, writer, stores, fields, values)
+  prove every cell in fields[last].cells { views[0].at(cell) == ram.at(cell) }
+  transfers_gather(ram, views, reader, loads, fields, last, ram)
+  transfers_gather(ram, [], reader, loads, fields, last, ram)
+  same_bytes_are_equal(
+    ram.gathered(views, reader, loads, last),
+    ram.gathered([], reader, loads, last),
+  )
+}
