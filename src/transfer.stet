@@ -55,14 +55,7 @@ pub fn Transfer.spare_bytes(self) -> ByteSet {
   }
 
   var spare = ByteSet(0xff)
-  for at, piece in @pieces {
-    invariant every place in 0..8 {
-      shuffle.has(spare, place)
-        == every seen in @pieces[..at] { shuffle.has(seen.access.spare_bytes(), place) }
-    }
-
-    spare &= piece.access.spare_bytes()
-  }
+  for piece in @pieces { spare &= piece.access.spare_bytes() }
 
   spare
 }
@@ -96,7 +89,6 @@ pub fn plan(path: Wiring, fields: [PlacedField], direction: Direction) -> List<T
   words = fields_by_word(fields)
   var transfers = List<Transfer>()
   for word, positions in words {
-    invariant every each in transfers { each.is_wired_to(path, fields) }
     invariant every position, field in fields {
       every byte, cell in field.cells {
         _rest.has(word_of(cell)) or any_carries(transfers, position, byte)

@@ -176,11 +176,8 @@ pub proof fn last_brings_the_rest(
       and transfer.plan(reader.path, fields, :reading) returns loads
       and views.size == loads.size
       and ram.passes_through(views, made, writer.path, stores, values) {
-    prove any_carries(loads, last, 0)
     if made[0] == stores.size {
-      prove stores[..stores.size] == stores
       after = ram.after_transfers(writer.path, stores, values)
-      prove every view in views { view == after }
       writes_only_its_record(ram, writer, fields, values)
       transfers_gather(ram, views, reader.path, loads, fields, position, after)
       bytes_of_low(values[position], fields[position].cells.size)
@@ -189,8 +186,6 @@ pub proof fn last_brings_the_rest(
         low_bytes(values[position], fields[position].cells.size),
       )
     } else {
-      prove stores.count(each => each.has_last(fields)) <= 1
-      prove loads.count(each => each.has_last(fields)) <= 1
       prove every at in 0..made[0] { not stores[at].has_last(fields) } by {
         counts_both(stores, fields, at, stores.size - 1)
       }

@@ -26,7 +26,6 @@ proof fn packed_byte(pieces: [Piece], values: [u64], place: Int, wanted: u8) {
     value = values.get(last.field) else 0
     moved = value_of(last.access.terms(:writing), value)
     packed_byte(earlier, values, place, wanted)
-    prove shuffle.is_moved(value, last.access.places, moved, last.access.width.bytes)
     prove byte_of(moved, place) == if fills(last, place) { wanted } else { 0 }
     either_has_byte(packed(earlier, values), moved, place, wanted)
   }
@@ -38,11 +37,6 @@ proof fn masked_byte(loaded: u64, spare: ByteSet, moved: u64, place: Int) {
 
   claim byte_of((loaded & mask_of(spare)) | moved, place)
     == byte_of(if shuffle.has(spare, place) { loaded } else { moved }, place)
-
-  mask = mask_of(spare)
-  prove byte_of(mask, place) == if shuffle.has(spare, place) { 0xff } else { 0 }
-  shuffle.bytes_of_and(loaded, mask)
-  shuffle.bytes_of_or(loaded & mask, moved)
 }
 
 // Whether the transfer carries a byte of some field to or from this cell.
@@ -62,22 +56,6 @@ spec fn belongs(fields: [PlacedField], values: [u64], cell: u64, wanted: u8) -> 
     every byte, own in field.cells {
       if own == cell { byte_of(values.get(position) else 0, byte) == wanted }
     }
-  }
-}
-
-proof fn piece_at_place(
-  path: Wiring,
-  lead: Access,
-  access: Access,
-  cells: Cells,
-  place: Int,
-  cell: u64,
-) {
-  require access.width == lead.width, access.address == lead.address
-  require is_wired_to(access, path, cells), cell_at(path, lead, place) == cell
-
-  claim every byte in 0..8 {
-    if access.places[byte] is some(to) { (to == place) == (cells.get(byte) == cell) }
   }
 }
 
@@ -104,17 +82,12 @@ proof fn transfer_sets_place(
         (to == place) == (fields[piece.field].cells.get(byte) == cell)
       }
     }
-  } by {
-    piece_at_place(path, lead, piece.access, fields[piece.field].cells, place, cell)
   }
 
-  is_filled = any piece in store.pieces { fills(piece, place) }
-  prove is_filled == moves_cell(store, fields, cell)
   prove every piece in store.pieces {
     shuffle.has(piece.access.spare_bytes(), place) == not fills(piece, place)
   }
 
-  prove shuffle.has(store.spare_bytes(), place) == not is_filled
   packed_byte(store.pieces, values, place, wanted)
   masked_byte(ram.load(path, lead), store.spare_bytes(), packed(store.pieces, values), place)
 }
@@ -145,8 +118,6 @@ proof fn transfer_sets_cell(
         }
       }
     }
-
-    prove not moves_cell(store, fields, cell)
   }
 }
 
@@ -200,10 +171,6 @@ proof fn transfers_set_byte(
     }
   }
 
-  prove every store in stores {
-    moves_cell(store, fields, cell) == store.carries(position, byte)
-  }
-
   transfers_set_cell(ram, path, stores, fields, values, cell, byte_of(values[position], byte))
 }
 
@@ -246,10 +213,6 @@ proof fn parts_are_apart(whole: [PlacedField], parts: [[PlacedField]]) {
   if parts.last() is some(last) {
     earlier = parts[..parts.size - 1]
     start = earlier.flat_map(part => part)
-    prove identical(start + last, whole)
-    prove every at, field in start { identical(field, whole[at]) }
-    prove every at, field in last { identical(field, whole[start.size + at]) }
-    prove are_apart(start) and are_apart(last)
     parts_are_apart(start, earlier)
   }
 }
@@ -372,7 +335,6 @@ proof fn early_read_sees_no_change(
   prove every byte in 0..8 { not any_carries(stores, last, byte) }
 
   transfers_scatter(ram, writer, stores, fields, values)
-  prove every cell in fields[last].cells { views[0].at(cell) == ram.at(cell) }
   transfers_gather(ram, views, reader, loads, fields, last, ram)
   transfers_gather(ram, [], reader, loads, fields, last, ram)
   same_bytes_are_equal(
