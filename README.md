@@ -2,7 +2,8 @@
 
 Works out how a shared record appears to each processor, when the bridges between them and memory
 move bytes differently for each access width. It prints short recipes for reading and writing each
-field, and can identify a path's wiring from a captured test pattern.
+field, and C headers through which firmware exchanges whole records. It can also identify a path's
+wiring from a captured test pattern.
 
 Build it with `stet build -o tmp/lanes`, and put tmp/ on your PATH.
 
@@ -11,11 +12,13 @@ Build it with `stet build -o tmp/lanes`, and put tmp/ on your PATH.
 | `lanes paths UNIT` | Each processor's composed permutation at each width, as what it would load if memory held 00 01 02 … 0f |
 | `lanes layout UNIT` | Where each field appears to each processor, at each width |
 | `lanes recipes UNIT` | How each processor reads and writes each field |
+| `lanes transfers UNIT` | How each processor reads and writes all of a record's fields together |
+| `lanes header UNIT PROCESSOR` | A C header with those transfers and recipes, for that processor's firmware |
 | `lanes identify UNIT CAPTURE` | Every candidate wiring that explains the capture |
 
-`-p NAME` limits the first three to a processor, and `-r NAME` limits `layout` and `recipes` to a
-record. Both can be repeated. Each processor is shown once, in the order in which they're first
-named.
+`-p NAME` limits the first four to a processor, and `-r NAME` limits `layout`, `recipes`,
+`transfers` and `header` to a record. Both can be repeated. Each processor is shown once, in the
+order in which they're first named.
 
 The exit code is 0 for success, 1 if no wiring explains a capture, 2 for input that can't be used,
 and 3 if output was lost. If its reader goes away, as with `| head`, it ends quietly with 141.
@@ -56,7 +59,8 @@ path allows the widths that it and all those bridges have.
 
 A **record**'s fields are `u8`, `u16`, `u24` and so on up to `u64`, at any offset. If it's `little`
 or `big`, they lie in memory at their declared addresses in that order. If it's `like` a processor,
-they lie wherever that processor's plain stores put them.
+they lie wherever that processor's plain stores put them. One field's line in each record may end
+with `last`, which only matters to whole records.
 
 ## Layouts and recipes
 
@@ -94,6 +98,98 @@ A read takes the fewest loads. A write touches the fewest bytes outside its fiel
 the fewest stores. Recipes take no locks: a store marked `not atomic` can undo another processor's
 write to the fields that it names, and a recipe of several lines can be seen half done.
 
+## Exchanging whole records
+
+In examples/mail.unit, engine posts a message and gauges polls for it:
+
+    record mail at 0x2000 little
+      u32 sender at 0
+      u8  ready  at 4 last
+      u8  kind   at 5
+      u32 body   at 8
+
+    $ lanes transfers examples/mail.unit
+    mail
+      engine  read   load16(0x2004)  ready, kind
+      engine  read   load32(0x2000)  sender
+      engine  read   load32(0x2008)  body
+      engine  write  store32(0x2000)  sender
+      engine  write  store32(0x2008)  body
+      engine  write  store16(0x2004)  ready, kind
+      gauges  read   load16(0x2006)  ready, kind
+      gauges  read   load32(0x2000)  sender
+      gauges  read   load32(0x2008)  body
+      gauges  write  store32(0x2000)  sender
+      gauges  write  store32(0x2008)  body
+      gauges  write  store16(0x2006)  ready, kind
+
+Each line lists the fields that its access carries, wholly or partly. A read takes the fewest loads,
+and then the narrowest. A write touches the fewest bytes outside the record's fields, and then takes
+the fewest stores. A store that covers such bytes loads and merges them, and is marked `not atomic`.
+
+Accesses go in order of the processor's addresses, except that the `last` field is loaded first and
+stored last. So if a whole read overlaps one whole write and sees that field change, it gets all of
+that write's values. A `last` field that a processor would split between accesses is refused.
+
+**`last` relies on accesses reaching memory in the order they're made,** both stores and loads. If
+the compiler, a cache, a write buffer or a bridge could reorder them, your `loadN` and `storeN` have
+to prevent it, with `volatile` and whatever barriers the processor needs. It's no lock, either: a
+read that overlaps a second write can get some of each.
+
+Each processor gets its own header:
+
+    $ lanes header examples/mail.unit engine > engine_mail.h
+    $ lanes header examples/mail.unit gauges > gauges_mail.h
+
+Its firmware defines `loadN` and `storeN` for the widths that its path allows, and then includes it.
+They may be functions or macros, and a load may return `uint64_t` or its own width's unsigned type.
+Here both processors can use this bus.h:
+
+    #include <stdint.h>
+    #define AT(type, address) (*(volatile type *)(uintptr_t)(address))
+    #define load8(address) AT(uint8_t, address)
+    #define load16(address) AT(uint16_t, address)
+    #define load32(address) AT(uint32_t, address)
+    #define store8(address, value) (AT(uint8_t, address) = (value))
+    #define store16(address, value) (AT(uint16_t, address) = (value))
+    #define store32(address, value) (AT(uint32_t, address) = (value))
+
+In engine.c:
+
+    #include "bus.h"
+    #include "engine_mail.h"
+
+    void post(uint32_t body) {
+      struct mail message = { .sender = 1, .ready = 1, .kind = 7, .body = body };
+      while (mail_get_ready()) {}  // The one before hasn't been taken yet.
+      mail_write(&message);
+    }
+
+In gauges.c:
+
+    #include "bus.h"
+    #include "gauges_mail.h"
+
+    uint32_t take(void) {
+      struct mail message;
+      do mail_read(&message); while (!message.ready);
+      mail_set_ready(0);
+      return message.body;
+    }
+
+| For each record and field, the header has | |
+|-|-|
+| `struct mail` | A member for each field, of the smallest `uintN_t` that holds it |
+| `mail_read(struct mail *)`, `mail_write(const struct mail *)` | The accesses that `transfers` shows, and a load before each merge |
+| `mail_get_ready()`, `mail_set_ready(value)` | The accesses that `recipes` shows for the field |
+
+A write ignores bits above a field's size, and a comment marks each store that isn't atomic. A
+header is C99 or later. It can be included twice, beside others for the same processor, and in
+several files of one program. Its other names begin with `lanes_` or `LANES_`.
+
+A `-` in a name becomes `_`. `header` refuses the line of a name that still wouldn't compile, like
+`default` or `4wd`, and the later line of two whose names would collide.
+
 ## Identifying a wiring
 
 Where you aren't sure of a bridge, list the candidates, as in `via plain|munge|mirror plain|flipped`.
@@ -130,6 +226,22 @@ before the text is printed.
   with which names. On random units, the recipes are run as printed on a separate model of the
   hardware, both by Python and by a C compiler, if there is one.
 
+**Whole records** (src/whole_records.stet).
+- Proved: what one processor writes, whole or by field, any other reads back, either way. A whole
+  write leaves every byte outside its record's fields as it was. These are about reads and writes
+  that run one at a time.
+- Proved: if a whole read overlaps one whole write and sees the `last` field change, it gets all of
+  that write's values. That supposes that each access is indivisible, that they reach memory in
+  order, and that nothing else writes meanwhile.
+- Proved: transfers use only aligned accesses that the path allows. The check of a `last` field
+  fails just if more than one load, or more than one store, would carry it.
+- Only tested: that `last` is read from the right line, that the check is made for each processor
+  and record that's shown, the order of the other accesses, and what `transfers` prints.
+- Only tested: everything about the header's text. If there's a C compiler, the headers of random
+  units are compiled as C99 to C2x with warnings as errors, and run on the model of the hardware,
+  with each access compared to `transfers` and `recipes`. C's keywords, the compiler's macros and
+  the header's own words are each tried as a name.
+
 **Paths and widths.**
 - Checked each time that a step's permutation is made: it loses or doubles no byte. It's proved that
   composing them keeps that true.
@@ -159,7 +271,9 @@ before the text is printed.
 
 **The fewest accesses** is only tested, against the best of all the aligned accesses that a path
 allows. That's done for every size of field at every offset with every set of widths, for scattered
-fields behind random bridges, and for the printed recipes of random units.
+fields behind random bridges, and for the printed recipes of random units. For whole records, it's
+done for every set of bytes in 8 with every set of widths, behind random bridges, and for the
+printed transfers of random units.
 
 **Input and output.**
 - Proved: a word that's read as a capture's address or value is accepted just if it's `0x` and a
@@ -175,9 +289,11 @@ tested that none of those checks fails.
 
 The tests need python3.
 
-The recipes of 20,000 fields for 8 processors take under 2 seconds. `identify` tries about 100
-million wirings a second. With bridges that only reverse, swap and xor, it skips the choices that
-repeat a dead end, so it can rule out dozens of uncertain stages in seconds. Remembering those takes
-up to about 5 MB for each stage, and it still has to print every match. With `order` or
-`swap-address-bits` it may have to try every combination. It's meant for up to about a billion of
-those. More can take very long, with no sign of progress.
+The recipes of 20,000 fields for 8 processors take under 2 seconds, and their transfers or a header
+under 1.
+
+`identify` tries about 100 million wirings a second. With bridges that only reverse, swap and xor,
+it skips the choices that repeat a dead end, so it can rule out dozens of uncertain stages in
+seconds. Remembering those takes up to about 5 MB for each stage, and it still has to print every
+match. With `order` or `swap-address-bits` it may have to try every combination. It's meant for up
+to about a billion of those. More can take very long, with no sign of progress.
