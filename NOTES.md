@@ -46,8 +46,8 @@
 - A write ignores any bits of `v` above the field's size.
 - A load in a recipe or a transfer may take in bytes outside the field or the record, so they're for
   memory, and not for registers that change when they're read.
-- Among a field's reads with the fewest loads, one with few swaps, shifts and masks is chosen. That count
-  isn't always the lowest possible.
+- Among a field's reads with the fewest loads, one with few swaps, shifts and masks is chosen. That
+  count isn't always the lowest possible.
 - A whole read's loads are the narrowest if they take in the fewest bytes in all.
 - A bridge can send accesses of two widths from one address to different bytes. If a transfer has
   both, the narrower comes first.

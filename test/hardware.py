@@ -150,7 +150,7 @@ def random_records(rng):
     for record, members in records.items():
         if rng.random() < 0.7:
             last = min(rng.choices(list(members), k=3), key=lambda field: len(members[field]))
-            start = next(at for at, line in enumerate(lines) if line.startswith(f"record {record} "))
+            start = [line.split()[:2] for line in lines].index(["record", record])
             at = start + 1 + list(members).index(last)
             lines[at] += " last"
             lasts[record] = last, at + 1

@@ -29,7 +29,8 @@ STYLES = [
     """#define loadN(a) (uintN_t)bus_load(N, a)
        #define storeN(a, x) bus_store(N, a, x)""",
     """#define loadN(a) ((void)(a), bus_load(N, a))
-       #define storeN(a, x) { uint64_t t = x, v = x, value = x; bus_store(N, a, t & v & value); }""",
+       #define storeN(a, x) { uint64_t t = x, v = x, value = x; \\
+                              bus_store(N, a, t & v & value); }""",
 ]
 
 

@@ -61,12 +61,14 @@ names = {*KEYWORDS, *HARMLESS, "asm", *re.findall(r"\w+", first)}
 for standard in STANDARDS:
     names |= macros(standard)
 
-records = [name for name in sorted(names) if is_accepted([f"record {name} at 8 big", "u8 x at 0"], 4)]
+records = [name for name in sorted(names)
+           if is_accepted([f"record {name} at 8 big", "u8 x at 0"], 4)]
 fields = [name for name in sorted(names) if is_accepted([f"u8 {name} at 8"], 4)]
 assert set(HARMLESS) <= set(records) & set(fields)
 assert not set(KEYWORDS) & {*records, *fields}
 
-lines = ["record all at 0x10 little"] + [f"u24 {name} at {3 * at}" for at, name in enumerate(fields)]
+lines = ["record all at 0x10 little"]
+lines += [f"u24 {name} at {3 * at}" for at, name in enumerate(fields)]
 for at, name in enumerate(records):
     lines += [f"record {name} at {0x10000 + at} big", "u8 y at 0"]
 result = header(lines)
@@ -74,5 +76,5 @@ assert result.returncode == 0, result.stderr
 save("unit.h", [result.stdout])
 save("firmware.c", [FIRMWARE])
 for standard in STANDARDS:
-    subprocess.run(["cc", f"-std={standard}", "-pedantic", "-Wall", "-Wextra", "-Wshadow", "-Werror",
-                    "-c", "firmware.c"], check=True)
+    subprocess.run(["cc", f"-std={standard}", "-pedantic", "-Wall", "-Wextra", "-Wshadow",
+                    "-Werror", "-c", "firmware.c"], check=True)

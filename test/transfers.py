@@ -1,5 +1,5 @@
 #!/usr/bin/env python3
-"""Compares all that transfers prints for random units with a search over a model of the hardware."""
+"""Compares what transfers prints for random units with a search over a model of the hardware."""
 import random
 
 from hardware import lanes, random_records, save
@@ -21,7 +21,8 @@ def best_accesses(path, cells, is_write):
                     if min(left) in reached:
                         (first, second), rest = search(left - reached)
                         cost = (len(reached - wanted), 1) if is_write else (1, width)
-                        ways.append(((first + cost[0], second + cost[1]), rest + [(address, width)]))
+                        total = first + cost[0], second + cost[1]
+                        ways.append((total, rest + [(address, width)]))
                 best[left] = min(ways)
             return best[left]
 
@@ -41,7 +42,8 @@ def expected_lines(name, path, record, records, last):
             reached = set(path.cells(width, address))
             carried = [field for field, cells in records[record].items() if reached & set(cells)]
             line = f"  {name}  {verb}{width}({address:#x})  {', '.join(carried)}"
-            spare = dict.fromkeys(owners.get(cell, "unnamed bytes") for cell in sorted(reached - own))
+            spare = dict.fromkeys(owners.get(cell, "unnamed bytes")
+                                  for cell in sorted(reached - own))
             if is_write and spare:
                 line += f"  // not atomic: rewrites {', '.join(spare)}"
             (with_last if last in carried else others).append(line)
