@@ -1,14 +1,15 @@
 # Notes
 
 ## Open questions about the spec
-- Should `header` refuse a name that collides with one in a record that `-r` leaves out? For now it
-  only checks the records that it prints. So `door-lock` and `door_lock` can each get a header, and
-  a file that includes both fails to compile.
+- What if another record's field lies in a record's padding? Zeroing it would break rules 1 and 2,
+  and sparing it would break rule 12. For now `transfers` and `header` refuse to show the padded
+  record, at the later of its line and the field's. `layout` and `recipes` make no whole write, so
+  they accept it. Should they refuse it too, or should a whole write go around the field?
 
 ## Rules that must always hold
 1. What one processor writes, whole or by field, every other reads back identically, either way.
 2. Writing a field or a whole record never changes any other byte of memory, if writes run one at a
-   time.
+   time. A record's padding is part of it, but another record's field never is.
 3. A recipe or a transfer uses only aligned accesses, of widths that its path allows.
 4. No path loses or doubles a byte, and a field is shown where the hardware really delivers it.
 5. Every candidate wiring that explains a test pattern is listed, once, and no other is.
@@ -21,6 +22,7 @@
 10. A header's functions make just the accesses that `transfers` and `recipes` show, in that order,
     plus one load for each merge.
 11. Every header that's printed compiles without warnings, as C99 and as each later C.
+12. After a whole write by any processor, the record's padding is all zero.
 
 ## Other rules that a user would notice
 - The low address bits are bits 0 to 3, so a byte never leaves its aligned 16-byte line. A bridge
@@ -38,6 +40,8 @@
 - Records are always shown in the description's order, and one with no fields prints nothing.
   It isn't in a header either, so its name isn't checked.
 - A field of a `like` record has to be one aligned access that the processor's path allows.
+- Two records' spans may share padding, and the span of a record with no fields may cover anything.
+- Whether a write would split a `last` field is judged with the padding, which can fill out a store.
 - A step that would misalign an access is refused, and so is `swap-bytes`, `swap-halves` or
   `swap-words` in an access with no two such parts. Exchanging two address bits that are both below
   the width, such as 0 and 1 at 32 bits, changes nothing.
