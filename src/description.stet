@@ -25,7 +25,18 @@ pub type Layout =
 pub data Field { line_number: Int, address: u64, size: ByteCount, is_last: Bool }
   where address <= u64.max_value() - u64(size - 1)
 
-pub data Record { line_number: Int, base: u64, layout: Layout, fields: Map<Text, Field> = Map() }
+// The bytes of memory that a record with a size takes up, and the line that says so.
+pub data Span { line_number: Int, first: u64, last: u64 }
+
+const max_span_size = 65536
+
+pub data Record {
+  line_number: Int,
+  base: u64,
+  layout: Layout,
+  span: Span?,
+  fields: Map<Text, Field> = Map(),
+}
 
 pub data Description {
   bridges: Map<Text, Wiring> = Map(),
@@ -242,7 +253,8 @@ fn Description.parse_candidates(self, word: Str) -> Candidates {
 
 // Returns the record's name.
 fn Description.add_record(edit self, line_number: Int, words: [Str]) -> Text {
-  layout: Layout = match words {
+  has_size = words is [_, _, _, _, .., "size", _]
+  layout: Layout = match words[..words.size - 2 * Int(has_size)] {
     [_, _, "at", _, "like", owner] => {
       if not @processors.has(owner) { refuse("no processor called '{owner}' is described above") }
       :like(owner)
@@ -253,8 +265,22 @@ fn Description.add_record(edit self, line_number: Int, words: [Str]) -> Text {
 
   name = syntax.name(words[1])
   if @records.has(name) { refuse("there's already a record called {name}") }
-  @records[name] = Record { line_number, base: syntax.number(words[3]), layout }
+  base = syntax.number(words[3])
+  span = if has_size { parse_span(line_number, base, words[words.size - 1]) } else { none }
+  @records[name] = Record { line_number, base, layout, span }
   name
+}
+
+fn parse_span(line_number: Int, first: u64, word: Str) -> Span {
+  size = syntax.number(word) catch _ { refuse_size(word) }
+  if not (1 <= size <= max_span_size) { refuse_size(word) }
+  last = first.checked_add(size - 1)
+    else refuse("the record runs past the end of the 64-bit address space")
+  Span { line_number, first, last }
+}
+
+fn refuse_size(word: Str) -> never {
+  refuse("'{word}' isn't a size, which is a number from 1 to {max_span_size}")
 }
 
 fn Record.add_field(edit self, line_number: Int, words: [Str]) {

@@ -85,6 +85,35 @@ test "a field may end at the last address, but not after it" {
   expect refusal(top + each("u64 x at 1", "u8 x at 8")) == "2: {past_the_end}"
 }
 
+fn span_of(line: Str) -> (u64, u64)? {
+  span = try parse("processor size big widths 8\n{line}").records["r"].span
+  (span.first, span.last)
+}
+
+test "a record's line may end with its size, and size is also still a name" {
+  layout = each("little", "big", "like size")
+  expect span_of("record r at 0x110 {layout}") is none
+  expect span_of("record r at 0x110 {layout} size {each("12", "0xc")}") == (0x110, 0x11b)
+  expect refusal("record size at 0 big size 1\nu8 size at 0") == "accepted"
+}
+
+test "a size comes last, once, and is a number from 1 to 65536" {
+  expect span_of("record r at 0 big size 1") == (0, 0)
+  expect span_of("record r at 0 big size 65536") == (0, 0xffff)
+  word = each("0", "65537", "-1", "0x", "size", "0x10000000000000001")
+  expect refusal("record r at 0 big size {word}")
+    == "1: '{word}' isn't a size, which is a number from 1 to 65536"
+  for ending in ["size 4", "big size", "size 4 big", "big size 4 size 4", "big Size 4"] {
+    expect refusal("record r at 0 {ending}").starts_with("1: expected 'record NAME at ADDRESS'")
+  }
+}
+
+test "a span may end at the last address, but not after it" {
+  top = "record r at 0xfffffffffffffffc big size"
+  expect span_of("{top} 4") == (0xfffffffffffffffc, u64.max_value())
+  expect refusal("{top} 5") == "1: the record runs past the end of the 64-bit address space"
+}
+
 const two_bridges = "bridge a\n8: xor 1\nbridge b\n8: xor 2\nprocessor p big widths 8 via "
 
 test "a stage may have several candidates" {

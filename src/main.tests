@@ -516,6 +516,15 @@ test "the commands that go field by field ignore last" with scenarios {
   })
 }
 
+const every_command: List<Text> = [
+  "paths unit",
+  "layout unit",
+  "recipes unit",
+  "transfers unit",
+  "header unit a",
+  "identify unit radio",
+]
+
 test "every command refuses a record's second last" with scenarios {
   with_tool(() => {
     write_file(
@@ -528,17 +537,44 @@ test "every command refuses a record's second last" with scenarios {
           u8 done at 2 last
         """,
     )
-    for command in [
-      "paths unit",
-      "layout unit",
-      "recipes unit",
-      "transfers unit",
-      "header unit a",
-      "identify unit radio",
-    ] {
+    for command in every_command {
       expect run_command(command)
         == refused("unit:5: this record already has a field that's marked last")
     }
+  })
+}
+
+test "every command refuses a size that's out of range, or that runs past the last address"
+    with scenarios {
+  with_tool(() => {
+    for (lines, message) in [
+      ("0x100 little size 0", "'0' isn't a size, which is a number from 1 to 65536"),
+      (
+        "0x100 little size 65537\nu8 x at 0",
+        "'65537' isn't a size, which is a number from 1 to 65536",
+      ),
+      (
+        "0xfffffffffffffffc little size 5\nu8 x at 0",
+        "the record runs past the end of the 64-bit address space",
+      ),
+    ] {
+      write_file("unit", "processor a little widths 32\nrecord a at {lines}")
+      for command in every_command { expect run_command(command) == refused("unit:2: {message}") }
+    }
+  })
+}
+
+test "a recipe leaves padding alone, and calls it unnamed bytes" with scenarios {
+  with_tool(() => {
+    write_file(
+      "unit",
+      "processor p little widths 32\nrecord a at 0xfffffffffffffffc little size 4\nu8 x at 0",
+    )
+    expect run_command("recipes unit") == printed("""
+      a.x: u8
+        p  read   v = load32(0xfffffffffffffffc) & 0xff;
+        p  write  store32(0xfffffffffffffffc, (load32(0xfffffffffffffffc) & 0xffffff00) | (v & 0xff));  // not atomic: rewrites unnamed bytes
+      """)
   })
 }
 
@@ -649,7 +685,7 @@ fn damaged(file: [u8], position: u16, new_word: Str?) -> Text {
 const awkward_words: List<Text> = [
   "", "\n", "#", ":", "|", ",", "é", "0", "1", "15", "16", "64", "-1", "0x", "0xfffffffffffffff0",
   "0xffffffffffffffff", "via", "like", "order", "bridge", "record", "processor", "u64", "u24",
-  "last", "0 last",
+  "last", "0 last", "size", "little size 12\n", "big size 65536\n",
 ]
 
 test "damaged input gets an answer or a refusal, and never a panic" (position: u16, choice: u8?)
