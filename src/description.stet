@@ -28,6 +28,8 @@ pub data Field { line_number: Int, address: u64, size: ByteCount, is_last: Bool 
 // The bytes of memory that a record with a size takes up, and the line that says so.
 pub data Span { line_number: Int, first: u64, last: u64 }
 
+pub fn Span.has(self, cell: u64) -> Bool { @first <= cell <= @last }
+
 const max_span_size = 65536
 
 pub data Record {

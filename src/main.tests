@@ -564,6 +564,29 @@ test "every command refuses a size that's out of range, or that runs past the la
   })
 }
 
+const trip_of_12 = """
+  record trip at 0x110 little size 12
+    u8 number at 0
+    u24 fuel at 1
+    u32 time at 6
+
+  """
+
+test "a field outside its span is refused wherever records are shown, whichever they are"
+    with scenarios {
+  with_tool(() => {
+    status = "record status at 0x100 like gauges size 6\nu32 distance at 0\nu16 speed at 4"
+    write_dashboard_with(trip_of_12 + status)
+    for command in ["layout unit", "recipes unit", "transfers unit", "header unit engine"] {
+      expect run_command("{command} -r trip") == refused(
+        "unit:29: status.speed would have a byte at 0x107, outside its record's 0x100 to 0x105"
+      )
+    }
+
+    expect run_command("paths unit") == run_command("paths dashboard")
+  })
+}
+
 test "a recipe leaves padding alone, and calls it unnamed bytes" with scenarios {
   with_tool(() => {
     write_file(

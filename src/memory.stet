@@ -1,5 +1,5 @@
 // Works out which bytes of shared memory hold each field.
-import ./description { Description, Field }
+import ./description { Description, Field, Span }
 import ./steps { Place, Width }
 import ./syntax { Mistake }
 import ./wiring { ByteOrder, Spot, Wiring }
@@ -27,6 +27,16 @@ pub type PlacedField {
 // The field's name without its record's, as in speed.
 pub fn PlacedField.own_name(self) -> Str { @name[@record.size + 1..] }
 
+fn PlacedField.check_within(self, span: Span) {
+  claim succeeds == every cell in @cells { span.first <= cell <= span.last }
+
+  if @cells.first_where(cell => not span.has(cell)) is some(cell) {
+    message = "{@name} would have a byte at 0x{cell.hex(1)}, "
+      + "outside its record's 0x{span.first.hex(1)} to 0x{span.last.hex(1)}"
+    fail Mistake { line_number: @line_number, message }
+  }
+}
+
 pub type Memory {
   pub readonly fields: List<PlacedField> = [],
   owners: Map<u64, Size> = Map(),  // for each cell in use, its field's position in `fields`
@@ -45,7 +55,7 @@ pub type Memory {
     position < @fields.size and @fields[position].cells.has(cell)
   }
 
-// Fails if two fields would share a byte.
+// Fails if two fields would share a byte, or if one would lie outside its record's span.
 pub fn Memory.of(unit: Description) -> Memory {
   var memory = Memory {}, paths = Map<Text, Wiring>()
   for record_name, record in unit.records {
@@ -56,14 +66,17 @@ pub fn Memory.of(unit: Description) -> Memory {
     }
 
     for field_name, field in record.fields {
-      memory.add(PlacedField {
+      placed = PlacedField {
         record: record_name,
         name: "{record_name}.{field_name}",
         address: field.address,
         cells: placement.cells(field),
         is_last: field.is_last,
         line_number: field.line_number,
-      })
+      }
+
+      if record.span is some(span) { placed.check_within(span) }
+      memory.add(placed)
     }
   }
 

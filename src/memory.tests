@@ -42,6 +42,28 @@ test "so are fields that only collide beyond a bridge" {
   }
 }
 
+test "a field may end with its record's span, but not after it" {
+  record = "record r at 0x10 {each("little", "big")} size 4\n"
+  expect cells_of(record + each("u32 a at 0", "u8 a at 3")).size == 1
+  expect cells_of(record + each("u32 a at 1", "u8 a at 4")) fails Mistake {
+    line_number: 6,
+    message: "r.a would have a byte at 0x14, outside its record's 0x10 to 0x13",
+  }
+}
+
+test "what has to be in the span is where a field lands, and not where it's declared" {
+  expect cells_of("record r at 0x10 like host size 1\nu8 a at 3") == [[0x10]]
+  expect cells_of("record r at 0x10 like host size 3\nu8 a at 0") fails Mistake {
+    line_number: 6,
+    ..,
+  }
+
+  expect cells_of("record r at 0x12 like host size 8\nu8 a at 0") fails Mistake {
+    line_number: 6,
+    ..,
+  }
+}
+
 // The bytes of heap that it takes to read a description and place its fields.
 fn heap_for(text: Str) -> Int {
   sim.bytes_allocated(() => { _ = Memory.of(description.parse(text)) })
