@@ -85,6 +85,7 @@ fn read_fields(file: cli.File, options: FieldOptions) -> (Memory, List<Viewer>) 
 fn place_records(unit: Description, options: FieldOptions) -> (Memory, List<Viewer>) {
   (memory, viewers) = place_fields(unit, options)
   for fields in options.records_in(memory) {
+    memory.check_padding(fields[0].record)
     for viewer in viewers { transfer.check_last(viewer.name, viewer.path, fields) }
   }
 

@@ -587,6 +587,31 @@ test "a field outside its span is refused wherever records are shown, whichever 
   })
 }
 
+test "a whole write that would zero another record's field is refused, and nothing else is"
+    with scenarios {
+  with_tool(() => {
+    records = trip_of_12 + "record all at 0 big size 65536\nrecord horn at 0x114 big\nu8 on at 0"
+    write_dashboard_with(records)
+    for command in ["transfers unit", "transfers unit -r trip", "header unit engine -r trip"] {
+      expect run_command(command) == refused(
+        "unit:29: a whole write of trip would zero horn.on, which has a byte in its padding at 0x114"
+      )
+    }
+
+    for command in [
+      "layout unit",
+      "recipes unit",
+      "transfers unit -r horn -r all",
+      "header unit engine -r horn",
+    ] {
+      write_dashboard_with(records)
+      result = run_command(command)
+      write_dashboard_with(records.replace(" size 12", "").replace(" size 65536", ""))
+      expect result.exit_code == 0 and result == run_command(command)
+    }
+  })
+}
+
 test "a recipe leaves padding alone, and calls it unnamed bytes" with scenarios {
   with_tool(() => {
     write_file(

@@ -39,6 +39,7 @@ fn PlacedField.check_within(self, span: Span) {
 
 pub type Memory {
   pub readonly fields: List<PlacedField> = [],
+  pub readonly spans: Map<Text, Span> = Map(),  // for each record that has a size
   owners: Map<u64, Size> = Map(),  // for each cell in use, its field's position in `fields`
 }
   // No two fields share a byte.
@@ -65,6 +66,7 @@ pub fn Memory.of(unit: Description) -> Memory {
         :stored_through(paths.get_or_insert_by(owner, () => unit.processors[owner].path()))
     }
 
+    if record.span is some(span) { memory.spans[record_name] = span }
     for field_name, field in record.fields {
       placed = PlacedField {
         record: record_name,
@@ -93,6 +95,23 @@ pub fn Memory.owner(self, cell: u64) -> read PlacedField? {
   }
 
   @fields[try @owners.get(cell)]
+}
+
+// Fails if a whole write of this record would zero another record's field.
+pub fn Memory.check_padding(self, record: Str) {
+  claim fails
+    == (@spans.get(record) is some(span) and any other in @fields {
+      other.record != record and any cell in other.cells { span.has(cell) }
+    })
+
+  span = @spans.get(record) else return
+  for cell in span.first..=span.last {
+    if @owner(cell) is some(other) and other.record != record {
+      message = "a whole write of {record} would zero {other.name}, "
+        + "which has a byte in its padding at 0x{cell.hex(1)}"
+      fail Mistake { line_number: max(span.line_number, other.line_number), message }
+    }
+  }
 }
 
 fn Memory.add(edit self, take field: PlacedField) {

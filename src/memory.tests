@@ -64,6 +64,37 @@ test "what has to be in the span is where a field lands, and not where it's decl
   }
 }
 
+fn check_padding_of_r(records: Str) {
+  Memory.of(description.parse(lopsided + records)).check_padding("r")
+}
+
+const padded = "record r at 0x10 big size 4\nu8 a at 1\n"
+
+test "another record's field may lie beside a span, but not in it" {
+  check_padding_of_r(padded + "record s at 0 big\nu8 x at 0xf\nu8 y at 0x14")
+  for (offset, cell) in [("0xf", "0x10"), ("0x13", "0x13")] {
+    expect check_padding_of_r(padded + "record s at 0 big\nu16 x at {offset}") fails Mistake {
+      line_number: 8,
+      message: "a whole write of r would zero s.x, which has a byte in its padding at {cell}",
+    }
+  }
+}
+
+test "the span's line is refused if it's the later, and a field counts where it lands" {
+  expect check_padding_of_r(
+    "record s at 0 like host\nu8 x at 3\nrecord r at 0 big size 1"
+  ) fails Mistake { line_number: 7, .. }
+  check_padding_of_r("record s at 0 like host\nu8 x at 0\nrecord r at 0 big size 1")
+}
+
+test "spans may share padding, even up to the last address" {
+  check_padding_of_r(padded + "record s at 0x12 big size 4\nu8 x at 2")
+  check_padding_of_r(
+    "record s at 0xffffffffffffffff big size 1\n"
+      + "record r at 0xfffffffffffffffe big size 2\nu8 a at 0"
+  )
+}
+
 // The bytes of heap that it takes to read a description and place its fields.
 fn heap_for(text: Str) -> Int {
   sim.bytes_allocated(() => { _ = Memory.of(description.parse(text)) })
