@@ -51,13 +51,14 @@ fn guarded(name: Str, code: Str) -> Text {
 pub fn record(fields: [PlacedField], viewer: Viewer, memory: Memory) -> Text {
   name = fields[0].record
   tag = c_names.identifier(name)
+  span = memory.spans.get(name)
   members = fields.map(field => "  {type_for(field.cells.size)} {member(field)};\n").join("")
   var parts: List<Text> = [
     "struct {tag} \{\n{members}};\n",
     function(
       "void {c_names.reader(name)}(struct {tag} *lanes_record)",
       loads(
-        transfer.plan(viewer.path, fields, :reading),
+        transfer.plan(viewer.path, fields, span, :reading),
         fields,
         field => "lanes_record->{member(field)}",
       ),
@@ -65,7 +66,7 @@ pub fn record(fields: [PlacedField], viewer: Viewer, memory: Memory) -> Text {
     function(
       "void {c_names.writer(name)}(const struct {tag} *lanes_record)",
       stores(
-        transfer.plan(viewer.path, fields, :writing),
+        transfer.plan(viewer.path, fields, span, :writing),
         viewer,
         memory,
         position => "(uint64_t)lanes_record->{member(fields[position])}",
@@ -100,7 +101,7 @@ fn setter(field: PlacedField, viewer: Viewer, memory: Memory) -> Text {
 // A field's recipe, as the transfers of a record that has only that field.
 fn recipe_for(field: PlacedField, viewer: Viewer, direction: Direction) -> List<Transfer> {
   accesses = recipe.plan(viewer.path, field.cells, direction)
-  accesses.map(access => Transfer { pieces: [Piece { field: 0, access }] })
+  accesses.map(access => Transfer { access, pieces: [Piece { field: 0, access }] })
 }
 
 fn function(signature: Str, body: Str) -> Text {
@@ -125,12 +126,15 @@ fn loads(transfers: [Transfer], fields: [PlacedField], target: fn(PlacedField) -
 }
 
 // Returns the statements that make the stores. `source` gives a field's value as a uint64_t.
+// Padding is neither kept nor filled, so it's stored as zero.
 fn stores(transfers: [Transfer], viewer: Viewer, memory: Memory, source: fn(Size) -> Text) -> Text {
   var text = ""
   for each in transfers {
     spare = each.spare_bytes()
     if spare != 0 {
       text.add("{load(each)}  lanes_bits &= {hex(shuffle.mask_of(spare))};\n")
+    } else if each.pieces.is_empty() {
+      text.add("  lanes_bits = 0;\n")
     }
 
     for index, piece in each.pieces {

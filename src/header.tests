@@ -81,6 +81,26 @@ test "a record gets a struct, and functions for the whole of it and for each fie
     """
 }
 
+test "a whole write zeroes the padding, and nothing else in the header changes" {
+  unit = "processor p big widths 16\nrecord r at 0x10 little\nu8 x at 0"
+  plain = code_for(unit)
+  padded = code_for(unit.replace("little", "little size 5"))
+  expect padded.split_text("\n\n").filter(part => not plain.contains(part))[1..] == [
+    """
+      static inline void r_write(const struct r *lanes_record) \{
+        uint64_t lanes_bits;
+        lanes_bits = (uint64_t)lanes_record->x << 8;
+        store16(0x10, (uint16_t)lanes_bits);
+        lanes_bits = 0;
+        store16(0x12, (uint16_t)lanes_bits);
+        lanes_bits = load16(0x14);
+        lanes_bits &= 0xff;
+        store16(0x14, (uint16_t)lanes_bits);  // not atomic: rewrites unnamed bytes
+      }
+      """,
+  ]
+}
+
 test "a member has the smallest type that holds its field" {
   (bits, held_in) =
     each((8, 8), (16, 16), (24, 32), (32, 32), (40, 64), (48, 64), (56, 64), (64, 64))

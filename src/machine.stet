@@ -1,5 +1,6 @@
 // What the hardware does when it runs a recipe, and the proof that values read back through it.
 // Nothing here is built into the program.
+import ./description { Span }
 import ./memory { Cells, Memory, PlacedField, are_distinct }
 import ./recipe { Access, carry_all, is_wired_to, plan }
 import ./report { Viewer }

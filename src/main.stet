@@ -86,7 +86,8 @@ fn place_records(unit: Description, options: FieldOptions) -> (Memory, List<View
   (memory, viewers) = place_fields(unit, options)
   for fields in options.records_in(memory) {
     memory.check_padding(fields[0].record)
-    for viewer in viewers { transfer.check_last(viewer.name, viewer.path, fields) }
+    span = memory.spans.get(fields[0].record)
+    for viewer in viewers { transfer.check_last(viewer.name, viewer.path, fields, span) }
   }
 
   (memory, viewers)

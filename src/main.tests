@@ -572,6 +572,89 @@ const trip_of_12 = """
 
   """
 
+test "a whole write stores a record's padding in place of merging it" with scenarios {
+  with_tool(() => {
+    write_dashboard_with(trip_of_12)
+    expect run_command("transfers unit") == printed("""
+      trip
+        engine   read   load32(0x110)  number, fuel
+        engine   read   load16(0x116)  time
+        engine   read   load16(0x118)  time
+        engine   write  store32(0x110)  number, fuel
+        engine   write  store32(0x114)  time, (padding)
+        engine   write  store32(0x118)  time, (padding)
+        gauges   read   load32(0x110)  number, fuel
+        gauges   read   load16(0x114)  time
+        gauges   read   load16(0x11a)  time
+        gauges   write  store32(0x110)  number, fuel
+        gauges   write  store32(0x114)  time, (padding)
+        gauges   write  store32(0x118)  time, (padding)
+        display  read   load64(0x110)  number, fuel, time
+        display  read   load16(0x118)  time
+        display  write  store64(0x110)  number, fuel, time, (padding)
+        display  write  store32(0x118)  time, (padding)
+        chimes   read   load32(0x110)  number, fuel
+        chimes   read   load32(0x114)  time
+        chimes   read   load32(0x118)  time
+        chimes   write  store32(0x110)  number, fuel
+        chimes   write  store32(0x114)  time, (padding)
+        chimes   write  store32(0x118)  time, (padding)
+      """)
+  })
+}
+
+test "padding alone is stored too, before the last field" with scenarios {
+  with_tool(() => {
+    write_dashboard_with("""
+      record mail at 0x2000 like gauges size 0x10
+        u8 ready at 0 last
+        u16 body at 4
+      record spare at 0x3000 big size 65536
+      """)
+    expect run_command("transfers unit -p gauges -p display") == printed("""
+      mail
+        gauges   read   load8(0x2000)  ready
+        gauges   read   load16(0x2004)  body
+        gauges   write  store32(0x2004)  body, (padding)
+        gauges   write  store32(0x2008)  (padding)
+        gauges   write  store32(0x200c)  (padding)
+        gauges   write  store32(0x2000)  ready, (padding)
+        display  read   load64(0x2000)  ready, body
+        display  write  store64(0x2008)  (padding)
+        display  write  store64(0x2000)  ready, body, (padding)
+      """)
+  })
+}
+
+test "a store that reaches outside the span is merged and marked" with scenarios {
+  with_tool(() => {
+    write_dashboard_with("""
+      record door at 0x200 big size 7
+        u16 code at 0
+        u8 open at 4
+      record horn at 0x207 little
+        u8 on at 0
+      """)
+    expect run_command("transfers unit -p engine -p chimes") == printed("""
+      door
+        engine  read   load16(0x200)  code
+        engine  read   load8(0x204)  open
+        engine  write  store32(0x200)  code, (padding)
+        engine  write  store16(0x204)  open, (padding)
+        engine  write  store8(0x206)  (padding)
+        chimes  read   load32(0x200)  code
+        chimes  read   load32(0x204)  open
+        chimes  write  store32(0x200)  code, (padding)
+        chimes  write  store32(0x204)  open, (padding)  // not atomic: rewrites horn.on
+      horn
+        engine  read   load8(0x207)  on
+        engine  write  store8(0x207)  on
+        chimes  read   load32(0x204)  on
+        chimes  write  store32(0x204)  on  // not atomic: rewrites door.open, unnamed bytes
+      """)
+  })
+}
+
 test "a field outside its span is refused wherever records are shown, whichever they are"
     with scenarios {
   with_tool(() => {

@@ -128,14 +128,15 @@ fn load(access: Access) -> Text { "load{access.width.bits()}({hex(access.address
 // Shows how each processor reads and writes all of a record's fields together.
 pub fn transfers(fields: [PlacedField], viewers: [Viewer], memory: Memory) -> Text {
   var text = "{fields[0].record}\n"
+  span = memory.spans.get(fields[0].record)
   name_width = longest_name(viewers)
   for viewer in viewers {
     name = viewer.name.pad_end(name_width)
-    for each in transfer.plan(viewer.path, fields, :reading) {
+    for each in transfer.plan(viewer.path, fields, span, :reading) {
       text.add("  {name}  read   load{cargo(each, fields)}\n")
     }
 
-    for each in transfer.plan(viewer.path, fields, :writing) {
+    for each in transfer.plan(viewer.path, fields, span, :writing) {
       comment = warning(each.spare_cells(viewer.path), memory)
       text.add("  {name}  write  store{cargo(each, fields)}{comment}\n")
     }
@@ -146,7 +147,8 @@ pub fn transfers(fields: [PlacedField], viewers: [Viewer], memory: Memory) -> Te
 
 // What follows "load" or "store", as in "32(0x104)  speed, gear".
 fn cargo(access: Transfer, fields: [PlacedField]) -> Text {
-  names = access.pieces.map(piece => fields[piece.field].own_name())
+  var names = access.pieces.map(piece => fields[piece.field].own_name())
+  if access.has_padding() { names.push("(padding)") }
   "{access.width().bits()}({hex(access.address())})  {names.join(", ")}"
 }
 

@@ -1,4 +1,5 @@
 // Chooses the loads that read all of a record's fields together, and the stores that write them.
+import ./description { Span }
 import ./memory { Cells, PlacedField, are_distinct }
 import ./recipe { Access, Direction }
 import ./shuffle { ByteSet }
@@ -9,12 +10,13 @@ import ./wiring { Wiring }
 // A field's share of a load or a store. `field` is its position in its record.
 pub data Piece { field: Size, access: Access }
 
-// One load or store, which each piece sees from its own field's side. They're in the fields' order.
-pub data Transfer { pieces: List<Piece> } where pieces.size > 0
+// One load or store. `access` has all that it carries of a record, including any padding. Each
+// piece sees it from its own field's side, and they're in the fields' order.
+pub data Transfer { access: Access, pieces: List<Piece> }
 
-pub fn Transfer.width(self) -> Width { @pieces[0].access.width }
+pub fn Transfer.width(self) -> Width { @access.width }
 
-pub fn Transfer.address(self) -> u64 { @pieces[0].access.address }
+pub fn Transfer.address(self) -> u64 { @access.address }
 
 // The pieces are all of one access, and each is wired to its own field's cells.
 pub spec fn Transfer.is_wired_to(self, path: Wiring, fields: [PlacedField]) -> Bool {
@@ -47,28 +49,39 @@ fn Transfer.carries_last(self, fields: [PlacedField]) -> Bool {
   @pieces.any(piece => fields[piece.field].is_last)
 }
 
-// The bytes that aren't any piece's, and that a store has to put back as they were.
-pub fn Transfer.spare_bytes(self) -> ByteSet {
+// The bytes that aren't any piece's.
+fn Transfer.gaps(self) -> ByteSet {
   claim every place in 0..8 {
     shuffle.has(result, place)
-      == every piece in @pieces { shuffle.has(piece.access.spare_bytes(), place) }
+      == (place < @width().bytes
+        and every piece in @pieces { shuffle.has(piece.access.spare_bytes(), place) })
   }
 
-  var spare = ByteSet(0xff)
-  for piece in @pieces { spare &= piece.access.spare_bytes() }
+  var gaps = ByteSet((1 << @width().bytes) - 1)
+  for piece in @pieces { gaps &= piece.access.spare_bytes() }
 
-  spare
+  gaps
 }
+
+// The gaps that a store has to put back as they were. The others are padding, and get zeros.
+pub fn Transfer.spare_bytes(self) -> ByteSet { @gaps() & @access.spare_bytes() }
+
+pub fn Transfer.has_padding(self) -> Bool { @gaps() != @spare_bytes() }
 
 // The addresses in memory of the spare bytes.
 pub fn Transfer.spare_cells(self, path: Wiring) -> List<u64> {
-  @pieces[0].access.cells_at(@spare_bytes(), path)
+  @access.cells_at(@spare_bytes(), path)
 }
 
 // Returns a record's loads or stores, in the order in which they're made. A read takes the fewest
-// loads, and then the narrowest. A write touches the fewest bytes outside the fields, and then
-// takes the fewest stores.
-pub fn plan(path: Wiring, fields: [PlacedField], direction: Direction) -> List<Transfer> {
+// loads, and then the narrowest. A write carries the fields and the rest of any span. It touches
+// the fewest other bytes, and then takes the fewest stores.
+pub fn plan(
+  path: Wiring,
+  fields: [PlacedField],
+  span: Span?,
+  direction: Direction,
+) -> List<Transfer> {
   proved require Width.all.any(width => path.allows(width))
 
   claim every each in result { path.allows(each.width()) and each.is_wired_to(path, fields) }
@@ -86,7 +99,8 @@ pub fn plan(path: Wiring, fields: [PlacedField], direction: Direction) -> List<T
     }
   }
 
-  words = fields_by_word(fields)
+  padded = if direction is :writing { span } else { none }
+  words = fields_by_word(fields, padded)
   var transfers = List<Transfer>()
   for word, positions in words {
     invariant every position, field in fields {
@@ -95,7 +109,7 @@ pub fn plan(path: Wiring, fields: [PlacedField], direction: Direction) -> List<T
       }
     }
 
-    transfers.append(plan_word(word, path, fields, positions, direction))
+    transfers.append(plan_word(word, path, fields, positions, padded, direction))
   }
 
   transfers.sort_by(each => (turn(each, fields, direction), each.address(), each.width().bytes))
@@ -109,16 +123,16 @@ fn turn(transfer: Transfer, fields: [PlacedField], direction: Direction) -> Int 
 
 // Fails if the processor's loads or stores would split the record's last field, since a reader
 // could then see half of it change.
-pub fn check_last(processor: Str, path: Wiring, fields: [PlacedField]) {
+pub fn check_last(processor: Str, path: Wiring, fields: [PlacedField], span: Span?) {
   proved require Width.all.any(width => path.allows(width))
 
   claim fails == any direction in Direction.all {
-    plan(path, fields, direction).count(each => each.has_last(fields)) > 1
+    plan(path, fields, span, direction).count(each => each.has_last(fields)) > 1
   }
 
   last = fields.first_where(field => field.is_last) else return
   for direction in Direction.all {
-    count = plan(path, fields, direction).count(each => each.carries_last(fields))
+    count = plan(path, fields, span, direction).count(each => each.carries_last(fields))
     if count > 1 {
       accesses = if direction is :reading { "loads" } else { "stores" }
       message = "{last.name} is marked last, but {processor} would split it into {count} {accesses}"
@@ -138,6 +152,7 @@ fn plan_word(
   path: Wiring,
   fields: [PlacedField],
   positions: [Size],
+  span: Span?,
   direction: Direction,
 ) -> List<Transfer> {
   proved require Width.all.any(width => path.allows(width))
@@ -150,7 +165,7 @@ fn plan_word(
     }
   }
 
-  cells = cells_in(word, fields, positions)
+  cells = cells_in(word, fields, positions, span)
   accesses = recipe.plan(path, cells, direction, tie_break: :narrowest)
   prove every index, cell in cells {
     every access in accesses {
@@ -169,8 +184,9 @@ spec fn reaches(access: Access, path: Wiring, cell: u64) -> Bool {
   path.route(access.width) is some(route) and route.locate(cell).address == access.address
 }
 
-// For the address of each word that holds any of the fields, lists their positions.
-fn fields_by_word(fields: [PlacedField]) -> Map<u64, List<Size>> {
+// For the address of each word that holds any of the fields or the span, lists its fields'
+// positions.
+fn fields_by_word(fields: [PlacedField], span: Span?) -> Map<u64, List<Size>> {
   claim every _, positions in result {
     every position in positions { position < fields.size }
   }
@@ -186,11 +202,19 @@ fn fields_by_word(fields: [PlacedField]) -> Map<u64, List<Size>> {
     for cell in field.cells { words.get_or_insert(word_of(cell), []).push_unique(position) }
   }
 
+  if span is some(bounds) {
+    for index in bounds.first / word_size..=bounds.last / word_size {
+      _ = words.get_or_insert(index * word_size, [])
+    }
+  }
+
   words
 }
 
-// Returns the cells of a word that hold the fields at these positions.
-fn cells_in(word: u64, fields: [PlacedField], positions: [Size]) -> Cells {
+fn is_in(span: Span?, cell: u64) -> Bool { span is some(bounds) and bounds.has(cell) }
+
+// Returns the cells of a word that are in the span, or that hold the fields at these positions.
+fn cells_in(word: u64, fields: [PlacedField], positions: [Size], span: Span?) -> Cells {
   proved require every position in positions { position < fields.size }
 
   claim are_distinct(result)
@@ -203,7 +227,9 @@ fn cells_in(word: u64, fields: [PlacedField], positions: [Size]) -> Cells {
   var cells = List<u64>()
   for offset in 0..word_size {
     cell = word + u64(offset)
-    if positions.any(position => fields[position].cells.has(cell)) { cells.push(cell) }
+    if is_in(span, cell) or positions.any(position => fields[position].cells.has(cell)) {
+      cells.push(cell)
+    }
   }
 
   cells
@@ -246,5 +272,5 @@ fn share_out(access: Access, path: Wiring, fields: [PlacedField], positions: [Si
     }
   }
 
-  Transfer { pieces }
+  Transfer { access, pieces }
 }

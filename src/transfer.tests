@@ -19,41 +19,65 @@ const any_width = Wiring.of_processor(:little, Width.all)
 
 test "neighboring fields share an access, and are listed in the description's order" {
   fields = placed("u16 a at 2\nu8 b at 0\nu8 c at 1")
-  expect outline(plan(any_width, fields, each(Direction.all))) == "32@0[0, 1, 2]"
+  expect outline(plan(any_width, fields, none, each(Direction.all))) == "32@0[0, 1, 2]"
 }
 
 test "a read takes in a gap to save a load, and a write doesn't" {
   fields = placed("u8 a at 0\nu16 b at 6\nu16 c at 10")
-  expect outline(plan(any_width, fields, :reading)) == "64@0[0, 1] 16@10[2]"
-  expect outline(plan(any_width, fields, :writing)) == "8@0[0] 16@6[1] 16@10[2]"
+  expect outline(plan(any_width, fields, none, :reading)) == "64@0[0, 1] 16@10[2]"
+  expect outline(plan(any_width, fields, none, :writing)) == "8@0[0] 16@6[1] 16@10[2]"
 }
 
 test "a read takes the narrowest load, even if a wider one would need no swap" {
   var path = Wiring.of_processor(:big, [:bits16])
   path.allow(:bits32, Step.straight.at(:bits32))
-  expect outline(plan(path, placed("u16 a at 2"), :reading)) == "16@2[0]"
+  expect outline(plan(path, placed("u16 a at 2"), none, :reading)) == "16@2[0]"
 }
 
 test "accesses go by the processor's addresses, and the narrower is first at the same one" {
   var path = Wiring.of_processor(:little, [:bits32])
   path.allow(:bits8, Step.xor(8).at(:bits8))
   fields = placed("u32 a at 0\nu8 b at 8\nu8 c at 7")
-  expect outline(plan(path, fields, :writing)) == "8@0[1] 32@0[0] 8@15[2]"
+  expect outline(plan(path, fields, none, :writing)) == "8@0[1] 32@0[0] 8@15[2]"
 }
 
 test "the last field's load moves to the front and its store to the end, and the rest stay put" {
   fields = placed("u8 a at 0\nu8 b at 8 last\nu8 c at 9\nu8 d at 16\nu8 e at 24")
-  expect outline(plan(any_width, fields, :reading)) == "16@8[1, 2] 8@0[0] 8@16[3] 8@24[4]"
-  expect outline(plan(any_width, fields, :writing)) == "8@0[0] 8@16[3] 8@24[4] 16@8[1, 2]"
+  expect outline(plan(any_width, fields, none, :reading)) == "16@8[1, 2] 8@0[0] 8@16[3] 8@24[4]"
+  expect outline(plan(any_width, fields, none, :writing)) == "8@0[0] 8@16[3] 8@24[4] 16@8[1, 2]"
 }
 
 test "a last field that only the stores would split is refused, unless its neighbors fill the gap" {
-  expect check_last("p", any_width, placed("u24 a at 0 last")) fails Mistake {
+  expect check_last("p", any_width, placed("u24 a at 0 last"), none) fails Mistake {
     line_number: 2,
     message: "r.a is marked last, but p would split it into 2 stores",
   }
 
-  check_last("p", any_width, placed("u24 a at 0 last\nu8 b at 3"))
+  check_last("p", any_width, placed("u24 a at 0 last\nu8 b at 3"), none)
+}
+
+fn span_of(first: Int, size: Int) -> Span {
+  Span { line_number: 1, first: u64(first), last: u64(first + size - 1) }
+}
+
+test "a write carries the padding too, before the last field, and a read doesn't" {
+  fields = placed("u8 a at 0\nu16 b at 10 last")
+  expect outline(plan(any_width, fields, span_of(0, 19), :reading)) == "16@10[1] 8@0[0]"
+  expect outline(plan(any_width, fields, span_of(0, 19), :writing))
+    == "64@0[0] 16@16[] 8@18[] 64@8[1]"
+}
+
+test "padding can fill out the store of a last field that would otherwise be split" {
+  fields = placed("u24 a at 0 last")
+  expect check_last("p", any_width, fields, span_of(0, 3)) fails Mistake { line_number: 2, .. }
+  check_last("p", any_width, fields, span_of(0, 4))
+}
+
+test "a span may end at the last address" {
+  fields = placed("u8 a at 0xfffffffffffffff7")
+  span = Span { line_number: 1, first: u64.max_value() - 8, last: u64.max_value() }
+  expect outline(plan(any_width, fields, span, :writing))
+    == "8@{span.first}[0] 64@{span.first + 1}[]"
 }
 
 // The cells that an access touches, found from the path alone.
@@ -98,10 +122,14 @@ fn best_possible(path: Wiring, cells: [u64], direction: Direction) -> (Int, Int)
   best[best.size - 1] else panic("any one width reaches every byte")
 }
 
-fn expect_best(path: Wiring, fields: [PlacedField], direction: Direction) {
-  cells = fields.flat_map(field => field.cells)
+fn expect_best(path: Wiring, fields: [PlacedField], direction: Direction, span: Span? = none) {
+  var cells = fields.flat_map(field => field.cells)
+  if direction is :writing and span is some(bounds) {
+    for cell in bounds.first..=bounds.last { cells.push_unique(cell) }
+  }
+
   var total = (0, 0), carried = List<u64>()
-  for transfer in plan(path, fields, direction) {
+  for transfer in plan(path, fields, span, direction) {
     route = path.route(transfer.width()) else panic("the path doesn't allow the width")
     reached = touched(route, transfer.address())
     (first, second) = score(reached, cells, direction)
@@ -124,6 +152,21 @@ test "no set of accesses does better, for any bytes of a word with any widths" {
       }
 
       for direction in Direction.all { expect_best(path, placed(lines), direction) }
+    }
+  }
+}
+
+test "no set of accesses does better, for a span of up to 9 bytes at any offset with any widths" {
+  set_time_limit(120s)
+  for allowed in 1..16 {
+    path = Wiring.of_processor(:big, Width.all.filter(width => (allowed >> Int(width)) & 1 == 1))
+    for first in 8..16 {
+      for size in 1..=9 {
+        fields = placed("u8 a at {first + size / 2}")
+        for direction in Direction.all {
+          expect_best(path, fields, direction, span_of(first, size))
+        }
+      }
     }
   }
 }

@@ -19,9 +19,8 @@ spec fn packed(pieces: [Piece], values: [u64]) -> u64 {
 
 // Memory after `storeN(ADDRESS, (loadN(ADDRESS) & SPARE) | PACKED)`.
 spec fn Ram.after_transfer(self, path: Wiring, store: Transfer, values: [u64]) -> Ram {
-  access = store.pieces[0].access
-  kept = @load(path, access) & mask_of(store.spare_bytes())
-  @store(path, access, kept | packed(store.pieces, values))
+  kept = @load(path, store.access) & mask_of(store.spare_bytes())
+  @store(path, store.access, kept | packed(store.pieces, values))
 }
 
 spec fn Ram.after_transfers(self, path: Wiring, stores: [Transfer], values: [u64]) -> Ram {
@@ -29,16 +28,18 @@ spec fn Ram.after_transfers(self, path: Wiring, stores: [Transfer], values: [u64
   @after_transfers(path, stores[..stores.size - 1], values).after_transfer(path, last, values)
 }
 
-// A whole write puts each value's bytes in its field's cells, and leaves every other byte alone.
+// A whole write puts each value's bytes in its field's cells, and leaves every byte alone that's
+// neither a field's nor in the span.
 pub proof fn writes_only_its_record(
   ram: Ram,
   writer: Viewer,
   fields: [PlacedField],
+  span: Span?,
   values: [u64],
 ) {
   require are_apart(fields), values.size == fields.size
 
-  claim if transfer.plan(writer.path, fields, :writing) returns stores {
+  claim if transfer.plan(writer.path, fields, span, :writing) returns stores {
     every position, field in fields {
       every byte, cell in field.cells {
         ram.after_transfers(writer.path, stores, values).at(cell) == byte_of(values[position], byte)
@@ -46,14 +47,15 @@ pub proof fn writes_only_its_record(
     }
   }
 
-  claim if transfer.plan(writer.path, fields, :writing) returns stores {
+  claim if transfer.plan(writer.path, fields, span, :writing) returns stores {
     every cell: u64 {
       (any field in fields { field.cells.has(cell) })
+        or (span is some(bounds) and bounds.first <= cell <= bounds.last)
         or ram.after_transfers(writer.path, stores, values).at(cell) == ram.at(cell)
     }
   }
 
-  if transfer.plan(writer.path, fields, :writing) returns stores {
+  if transfer.plan(writer.path, fields, span, :writing) returns stores {
     transfers_scatter(ram, writer.path, stores, fields, values)
   }
 }
@@ -81,15 +83,21 @@ spec fn Ram.gathered(self, views: [Ram], path: Wiring, loads: [Transfer], field:
 }
 
 // A whole read gives each member just what that field's own recipe would.
-pub proof fn reads_each_field(ram: Ram, reader: Viewer, fields: [PlacedField], position: Size) {
+pub proof fn reads_each_field(
+  ram: Ram,
+  reader: Viewer,
+  fields: [PlacedField],
+  span: Span?,
+  position: Size,
+) {
   require position < fields.size
 
   spec alone = ram.after_loads(reader.path, plan(reader.path, fields[position].cells, :reading))
-  claim if transfer.plan(reader.path, fields, :reading) returns loads {
+  claim if transfer.plan(reader.path, fields, span, :reading) returns loads {
     ram.gathered([], reader.path, loads, position) == alone
   }
 
-  if transfer.plan(reader.path, fields, :reading) returns loads {
+  if transfer.plan(reader.path, fields, span, :reading) returns loads {
     transfers_gather(ram, [], reader.path, loads, fields, position, ram)
     reads_its_field(ram, reader, fields[position])
     same_bytes_are_equal(ram.gathered([], reader.path, loads, position), alone)
@@ -103,6 +111,7 @@ pub proof fn record_reads_back(
   writer: Viewer,
   reader: Viewer,
   fields: [PlacedField],
+  span: Span?,
   values: [u64],
   position: Size,
 ) {
@@ -110,19 +119,19 @@ pub proof fn record_reads_back(
 
   spec cells = fields[position].cells
   spec wanted = low_bytes(values[position], cells.size)
-  claim if transfer.plan(writer.path, fields, :writing) returns stores
-      and transfer.plan(reader.path, fields, :reading) returns loads
+  claim if transfer.plan(writer.path, fields, span, :writing) returns stores
+      and transfer.plan(reader.path, fields, span, :reading) returns loads
       and plan(reader.path, cells, :reading) returns own_loads {
     after = ram.after_transfers(writer.path, stores, values)
     after.gathered([], reader.path, loads, position) == wanted
       and after.after_loads(reader.path, own_loads) == wanted
   }
 
-  if transfer.plan(writer.path, fields, :writing) returns stores {
+  if transfer.plan(writer.path, fields, span, :writing) returns stores {
     after = ram.after_transfers(writer.path, stores, values)
-    writes_only_its_record(ram, writer, fields, values)
+    writes_only_its_record(ram, writer, fields, span, values)
     reads_its_field(after, reader, fields[position])
-    reads_each_field(after, reader, fields, position)
+    reads_each_field(after, reader, fields, span, position)
     bytes_of_low(values[position], cells.size)
     same_bytes_are_equal(after.after_loads(reader.path, plan(reader.path, cells, :reading)), wanted)
   }
@@ -150,6 +159,7 @@ pub proof fn last_brings_the_rest(
   writer: Viewer,
   reader: Viewer,
   fields: [PlacedField],
+  span: Span?,
   values: [u64],
   views: [Ram],
   made: [Size],
@@ -159,10 +169,10 @@ pub proof fn last_brings_the_rest(
   require are_apart(fields), values.size == fields.size, position < fields.size
   require last < fields.size, fields[last].is_last
 
-  claim if transfer.check_last(writer.name, writer.path, fields) returns _
-      and transfer.check_last(reader.name, reader.path, fields) returns _
-      and transfer.plan(writer.path, fields, :writing) returns stores
-      and transfer.plan(reader.path, fields, :reading) returns loads
+  claim if transfer.check_last(writer.name, writer.path, fields, span) returns _
+      and transfer.check_last(reader.name, reader.path, fields, span) returns _
+      and transfer.plan(writer.path, fields, span, :writing) returns stores
+      and transfer.plan(reader.path, fields, span, :reading) returns loads
       and views.size == loads.size
       and ram.passes_through(views, made, writer.path, stores, values) {
     ram.gathered(views, reader.path, loads, last) == ram.gathered([], reader.path, loads, last)
@@ -170,15 +180,15 @@ pub proof fn last_brings_the_rest(
         == low_bytes(values[position], fields[position].cells.size)
   }
 
-  if transfer.check_last(writer.name, writer.path, fields) returns _
-      and transfer.check_last(reader.name, reader.path, fields) returns _
-      and transfer.plan(writer.path, fields, :writing) returns stores
-      and transfer.plan(reader.path, fields, :reading) returns loads
+  if transfer.check_last(writer.name, writer.path, fields, span) returns _
+      and transfer.check_last(reader.name, reader.path, fields, span) returns _
+      and transfer.plan(writer.path, fields, span, :writing) returns stores
+      and transfer.plan(reader.path, fields, span, :reading) returns loads
       and views.size == loads.size
       and ram.passes_through(views, made, writer.path, stores, values) {
     if made[0] == stores.size {
       after = ram.after_transfers(writer.path, stores, values)
-      writes_only_its_record(ram, writer, fields, values)
+      writes_only_its_record(ram, writer, fields, span, values)
       transfers_gather(ram, views, reader.path, loads, fields, position, after)
       bytes_of_low(values[position], fields[position].cells.size)
       same_bytes_are_equal(

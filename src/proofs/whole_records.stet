@@ -70,12 +70,12 @@ proof fn transfer_sets_place(
   wanted: u8,
 ) {
   require store.is_wired_to(path, fields), belongs(fields, values, cell, wanted)
-  require 0 <= place < 8, cell_at(path, store.pieces[0].access, place) == cell
+  require 0 <= place < 8, cell_at(path, store.access, place) == cell
 
   claim ram.after_transfer(path, store, values).at(cell)
     == if moves_cell(store, fields, cell) { wanted } else { ram.at(cell) }
 
-  lead = store.pieces[0].access
+  lead = store.access
   prove every piece in store.pieces {
     every byte in 0..8 {
       if piece.access.places[byte] is some(to) {
@@ -106,7 +106,7 @@ proof fn transfer_sets_cell(
   claim ram.after_transfer(path, store, values).at(cell)
     == if moves_cell(store, fields, cell) { wanted } else { ram.at(cell) }
 
-  lead = store.pieces[0].access
+  lead = store.access
   if range_list(0, 8).first_where(place => cell_at(path, lead, place) == cell) is some(place) {
     transfer_sets_place(ram, path, store, fields, values, place, cell, wanted)
   } else {
