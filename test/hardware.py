@@ -105,10 +105,10 @@ def processor_line(name, order, widths, via):
     return f"{line} via {' '.join(via)}" if via else line
 
 
-def random_unit(rng):
-    """Returns a description's lines, its paths by name, and the cells of each of its fields."""
+def random_paths(rng):
+    """Returns the lines that describe some bridges and processors, and their paths by name."""
     bridges = {f"b{index}": random_bridge(rng) for index in range(4)}
-    lines, paths, fields = bridge_lines(bridges), {}, {}
+    lines, paths = bridge_lines(bridges), {}
     while len(paths) < 4:
         order, widths = rng.choice(["little", "big"]), random_widths(rng)
         via = rng.choices(list(bridges), k=rng.randint(0, 3))
@@ -117,29 +117,65 @@ def random_unit(rng):
             name = f"p{len(paths)}"
             paths[name] = path
             lines.append(processor_line(name, order, widths, via))
+    return lines, paths
 
+
+def random_field(rng, paths, layout, base, room):
+    """Returns the offset and the cells of a field that's declared in the `room` bytes from base."""
+    if layout == "like p0":
+        size = rng.choice(paths["p0"].widths) // 8
+        offset = rng.randrange(-base % size, room, size)
+        return offset, paths["p0"].cells(8 * size, base + offset)
+    size = rng.randint(1, 8)
+    offset = rng.randint(0, room - size)
+    cells = [base + offset + byte for byte in range(size)]
+    return offset, cells[::-1] if layout == "big" else cells
+
+
+def random_unit(rng):
+    """Returns a description's lines, its paths by name, and the cells of each of its fields."""
+    (lines, paths), fields = random_paths(rng), {}
     base = rng.choice([0, 0x1008, 2**64 - 64])
     for record, layout in enumerate(["like p0", "little", "big"]):
         lines.append(f"record r{record} at {base:#x} {layout}")
         for field in range(5):
-            if layout == "like p0":
-                size = rng.choice(paths["p0"].widths) // 8
-                offset = rng.randrange(0, 64, size)
-                cells = paths["p0"].cells(8 * size, base + offset)
-            else:
-                size = rng.randint(1, 8)
-                offset = rng.randint(0, 64 - size)
-                cells = [base + offset + byte for byte in range(size)]
-                cells = cells[::-1] if layout == "big" else cells
+            offset, cells = random_field(rng, paths, layout, base, 64)
             if not any(cell in taken for taken in fields.values() for cell in cells):
                 fields[f"r{record}.f{field}"] = cells
-                lines.append(f"  u{8 * size} f{field} at {offset}")
+                lines.append(f"  u{8 * len(cells)} f{field} at {offset}")
     return lines, paths, fields
 
 
-def random_records(rng):
-    """Like random_unit, but groups the fields by record, and also returns those that are last."""
-    lines, paths, fields = random_unit(rng)
+def random_sized_unit(rng):
+    """Like random_unit, but most records have a size, and it also returns their spans and lines.
+
+    Each record begins close to the end of the one before, so some share bytes of their spans.
+    """
+    (lines, paths), fields, spans = random_paths(rng), {}, {}
+    base = rng.choice([0, 0x1008, 2**64 - 128]) + rng.randrange(8)
+    for record in ["r0", "r1", "r2"]:
+        members = {}
+        while not members:
+            layout = rng.choice(["like p0", "little", "big"])
+            span = range(base, base + rng.randint(1, 32))
+            for field in range(rng.randint(1, 6)):
+                offset, cells = random_field(rng, paths, layout, base, len(span) + 8)
+                taken = {cell for cells in fields.values() for cell in cells}
+                if all(cell in span and cell not in taken for cell in cells):
+                    fields[f"{record}.f{field}"] = cells
+                    members[field] = f"  u{8 * len(cells)} f{field} at {offset}"
+        lines.append(f"record {record} at {base:#x} {layout}")
+        if rng.random() < 0.8:
+            lines[-1] += f" size {len(span)}"
+            spans[record] = span, len(lines)
+        lines += members.values()
+        base = max(0, span.stop + rng.randint(-3, 2))
+    return lines, paths, fields, spans
+
+
+def random_records(rng, has_sizes):
+    """Like random_unit, but groups the fields by record, and adds the last fields and the spans."""
+    lines, paths, fields, spans = random_sized_unit(rng) if has_sizes else (*random_unit(rng), {})
     records = {}
     for name, cells in fields.items():
         record, field = name.split(".")
@@ -154,7 +190,12 @@ def random_records(rng):
             at = start + 1 + list(members).index(last)
             lines[at] += " last"
             lasts[record] = last, at + 1
-    return lines, paths, records, lasts
+    return lines, paths, records, lasts, spans
+
+
+def padding_of(record, records, spans):
+    span, _ = spans.get(record, ([], None))
+    return set(span) - {cell for cells in records[record].values() for cell in cells}
 
 
 def sections(command, *options):

@@ -9,7 +9,7 @@ import subprocess
 import sys
 from ctypes import c_int, c_uint64
 
-from hardware import lanes, random_records, save, sections
+from hardware import lanes, padding_of, random_records, save, sections
 
 WARNINGS = ["-pedantic", "-Wall", "-Wextra", "-Wconversion", "-Wshadow", "-Wstrict-prototypes",
             "-Wmissing-prototypes", "-Wundef", "-Werror"]
@@ -124,8 +124,8 @@ def values_in(memory, fields):
             for cells in fields.values()]
 
 
-def check_writes(unit, name, function, fields, shown):
-    expected = dict(unit.memory)
+def check_writes(unit, name, function, fields, shown, padding=()):
+    expected = {**unit.memory, **dict.fromkeys(padding, 0)}
     for cells, value in zip(fields.values(), unit.call(name, function, len(fields))):
         expected.update(zip(cells, value.to_bytes(8, "little")))
     assert unit.memory == expected, f"{name}'s {function} wrote wrongly"
@@ -152,20 +152,29 @@ def check_overlap(unit, writer, reader, record, fields, last):
                 assert found[position] == old[position] or found == new, (writer, reader, record)
 
 
-def check_unit(rng, seed, paths, records, lasts):
-    # Each processor gets the records whose last field it wouldn't split.
+def check_unit(rng, seed, paths, records, lasts, spans):
+    # Each processor gets the records that transfers doesn't refuse for it.
     usable = {name: {record: fields for record, fields in records.items()
                      if lanes("transfers", "unit", f"-p{name}", f"-r{record}").returncode == 0}
               for name in paths}
     paths = {name: path for name, path in paths.items() if usable[name]}
     unit = Unit(rng, seed, paths, usable)
-    unit.memory = {cell // 16 * 16 + lane: rng.randrange(256) for fields in records.values()
-                   for cells in fields.values() for cell in cells for lane in range(16)}
+    used = [cell for fields in records.values() for cells in fields.values() for cell in cells]
+    used += [cell for span, _ in spans.values() for cell in span]
+    unit.memory = {cell // 16 * 16 + lane: rng.randrange(256)
+                   for cell in used for lane in range(16)}
     recipes = sections("recipes")
     for name in paths:
         for record, fields in usable[name].items():
             shown = sections("transfers", f"-p{name}", f"-r{record}")[record]
-            check_writes(unit, name, f"{record}_write", fields, shown)
+            padding = padding_of(record, records, spans)
+            assert not any(cell in padding for others in records.values()
+                           for cells in others.values() for cell in cells), "a field would be lost"
+
+            # Stale bytes are left in the padding, before the whole write and again after it.
+            unit.memory.update({cell: rng.randrange(1, 256) for cell in padding})
+            check_writes(unit, name, f"{record}_write", fields, shown, padding)
+            unit.memory.update({cell: rng.randrange(1, 256) for cell in padding})
             check_reads(unit, name, f"{record}_read", fields, shown)
             for field, cells in fields.items():
                 recipe = recipes[f"{record}.{field}"]
@@ -187,9 +196,9 @@ if not shutil.which("cc"):
     save(os.environ["SKIP_FILE"], ["there's no C compiler called cc"])
     sys.exit()
 
-for seed in range(40):
+for seed in range(80):
     rng = random.Random(seed)
-    lines, *described = random_records(rng)
+    lines, *described = random_records(rng, has_sizes=seed >= 40)
     save("unit", lines)
     try:
         check_unit(rng, seed, *described)
