@@ -6,7 +6,7 @@ import ./recipe { Access, carry_all, is_wired_to, plan }
 import ./report { Viewer }
 import ./shuffle { ByteSet, mask_of, value_of }
 import ./steps { Place }
-import ./transfer { Piece, Transfer, any_carries }
+import ./transfer { Piece, Transfer, any_carries, any_covers, covers, is_padding }
 import ./wiring { Spot, Wiring }
 
 part whole_records, proofs/machine, proofs/whole_records

@@ -20,7 +20,7 @@ pub fn Transfer.address(self) -> u64 { @access.address }
 
 // The pieces are all of one access, and each is wired to its own field's cells.
 pub spec fn Transfer.is_wired_to(self, path: Wiring, fields: [PlacedField]) -> Bool {
-  every piece in @pieces {
+  path.allows(@width()) and every piece in @pieces {
     piece.field < fields.size
       and piece.access.width == @width()
       and piece.access.address == @address()
@@ -37,6 +37,42 @@ pub spec fn Transfer.carries(self, field: Int, byte: Int) -> Bool {
 
 pub spec fn any_carries(transfers: [Transfer], field: Int, byte: Int) -> Bool {
   any each in transfers { each.carries(field, byte) }
+}
+
+// Whether this cell is in the span, and none of the fields holds it.
+pub spec fn is_padding(cell: u64, fields: [PlacedField], span: Span?) -> Bool {
+  span is some(bounds)
+    and bounds.first <= cell <= bounds.last
+    and every field in fields { not field.cells.has(cell) }
+}
+
+// Whether this cell is one that the access is made for, and not a spare one.
+pub spec fn covers(access: Access, path: Wiring, cell: u64) -> Bool {
+  path.route(access.width) is some(route)
+    and route.locate(cell).address == access.address
+    and access.places.has(route.locate(cell).place)
+}
+
+// Whether one of its pieces carries a byte of a field to or from this cell.
+pub spec fn Transfer.moves(self, fields: [PlacedField], cell: u64) -> Bool {
+  any piece in @pieces {
+    any byte in 0..8 {
+      piece.access.places[byte] is not none
+        and fields.get(piece.field) is some(field)
+        and field.cells.get(byte) == cell
+    }
+  }
+}
+
+// Each cell that it covers is a piece's, or else is padding.
+pub spec fn Transfer.stays_in(self, path: Wiring, fields: [PlacedField], span: Span?) -> Bool {
+  every cell: u64 {
+    if covers(@access, path, cell) { @moves(fields, cell) or is_padding(cell, fields, span) }
+  }
+}
+
+pub spec fn any_covers(transfers: [Transfer], path: Wiring, cell: u64) -> Bool {
+  any each in transfers { covers(each.access, path, cell) }
 }
 
 pub spec fn Transfer.has_last(self, fields: [PlacedField]) -> Bool {
@@ -89,6 +125,11 @@ pub fn plan(
     every byte in 0..field.cells.size { any_carries(result, position, byte) }
   }
 
+  claim every each in result { each.stays_in(path, fields, span) }
+  claim every cell: u64 {
+    if direction is :writing and is_in(span, cell) { any_covers(result, path, cell) }
+  }
+
   // No other field's load is before the last field's, and no other field's store is after it.
   claim every later, second in result {
     every first in result[..later] {
@@ -106,6 +147,13 @@ pub fn plan(
     invariant every position, field in fields {
       every byte, cell in field.cells {
         _rest.has(word_of(cell)) or any_carries(transfers, position, byte)
+      }
+    }
+
+    invariant every each in transfers { each.stays_in(path, fields, padded) }
+    invariant every cell: u64 {
+      if is_in(padded, cell) {
+        _rest.has(word_of(cell)) or any_covers(transfers, path, cell)
       }
     }
 
@@ -155,10 +203,21 @@ fn plan_word(
   span: Span?,
   direction: Direction,
 ) -> List<Transfer> {
-  proved require Width.all.any(width => path.allows(width))
+  proved require Width.all.any(width => path.allows(width)), word % word_size == 0
   proved require every position in positions { position < fields.size }
 
+  proved require every position, field in fields {
+    every cell in field.cells {
+      if word_of(cell) == word { positions.has(position) }
+    }
+  }
+
   claim every each in result { each.is_wired_to(path, fields) }
+  claim every each in result { each.stays_in(path, fields, span) }
+  claim every cell: u64 {
+    if word_of(cell) == word and is_in(span, cell) { any_covers(result, path, cell) }
+  }
+
   claim every position in positions {
     every byte, cell in fields[position].cells {
       if word_of(cell) == word { any_carries(result, position, byte) }
@@ -169,12 +228,14 @@ fn plan_word(
   accesses = recipe.plan(path, cells, direction, tie_break: :narrowest)
   prove every index, cell in cells {
     every access in accesses {
-      if access.places[index] is not none { reaches(access, path, cell) }
+      if access.places[index] is not none {
+        reaches(access, path, cell) and covers(access, path, cell)
+      }
     }
   }
 
   prove every cell in cells {
-    any access in accesses { reaches(access, path, cell) }
+    any access in accesses { reaches(access, path, cell) and covers(access, path, cell) }
   }
 
   accesses.map(access => share_out(access, path, fields, positions))
@@ -197,6 +258,12 @@ fn fields_by_word(fields: [PlacedField], span: Span?) -> Map<u64, List<Size>> {
     }
   }
 
+  claim every cell: u64 {
+    if is_in(span, cell) { result.has(word_of(cell)) }
+  }
+
+  claim every word, _ in result { word % word_size == 0 }
+
   var words = Map<u64, List<Size>>()
   for position, field in fields {
     for cell in field.cells { words.get_or_insert(word_of(cell), []).push_unique(position) }
@@ -217,7 +284,15 @@ fn is_in(span: Span?, cell: u64) -> Bool { span is some(bounds) and bounds.has(c
 fn cells_in(word: u64, fields: [PlacedField], positions: [Size], span: Span?) -> Cells {
   proved require every position in positions { position < fields.size }
 
+  proved require word % word_size == 0
+
   claim are_distinct(result)
+  claim every cell: u64 {
+    result.has(cell)
+      == (word_of(cell) == word
+        and (is_in(span, cell) or any position in positions { fields[position].cells.has(cell) }))
+  }
+
   claim every position in positions {
     every cell in fields[position].cells {
       if word_of(cell) == word { result.has(cell) }
@@ -239,7 +314,7 @@ fn cells_in(word: u64, fields: [PlacedField], positions: [Size], span: Span?) ->
 fn share_out(access: Access, path: Wiring, fields: [PlacedField], positions: [Size]) -> Transfer {
   proved require every position in positions { position < fields.size }
 
-  claim result.is_wired_to(path, fields)
+  claim result.access == access and result.is_wired_to(path, fields)
   claim every position in positions {
     every byte, cell in fields[position].cells {
       if reaches(access, path, cell) { result.carries(position, byte) }

@@ -56,8 +56,53 @@ pub proof fn writes_only_its_record(
   }
 
   if transfer.plan(writer.path, fields, span, :writing) returns stores {
-    transfers_scatter(ram, writer.path, stores, fields, values)
+    transfers_scatter(ram, writer.path, stores, fields, span, values)
   }
+}
+
+// After a whole write by any processor, the record's padding is all zero, whatever was there.
+pub proof fn padding_is_zeroed(
+  ram: Ram,
+  writer: Viewer,
+  fields: [PlacedField],
+  span: Span,
+  values: [u64],
+  cell: u64,
+) {
+  require are_apart(fields), values.size == fields.size
+  require span.first <= cell <= span.last, every field in fields { not field.cells.has(cell) }
+
+  claim if transfer.plan(writer.path, fields, span, :writing) returns stores {
+    ram.after_transfers(writer.path, stores, values).at(cell) == 0
+  }
+
+  if transfer.plan(writer.path, fields, span, :writing) returns stores {
+    transfers_scatter(ram, writer.path, stores, fields, span, values)
+  }
+}
+
+// A whole write that's accepted never changes another record's field, even by zeroing padding.
+pub proof fn other_records_survive(
+  ram: Ram,
+  writer: Viewer,
+  placed: Memory,
+  record: Str,
+  fields: [PlacedField],
+  values: [u64],
+  other: PlacedField,
+) {
+  require are_apart(fields), values.size == fields.size
+  require every field in fields { placed.fields.has(field) and field.record == record }
+  require placed.fields.has(other), other.record != record
+
+  claim if placed.check_padding(record) returns _
+      and transfer.plan(writer.path, fields, placed.spans.get(record), :writing) returns stores {
+    every cell in other.cells {
+      ram.after_transfers(writer.path, stores, values).at(cell) == ram.at(cell)
+    }
+  }
+
+  writes_only_its_record(ram, writer, fields, placed.spans.get(record), values)
 }
 
 // So any of the records that are placed in memory may be written.
@@ -212,6 +257,7 @@ pub proof fn last_brings_the_rest(
         reader.path,
         loads,
         fields,
+        span,
         values,
         last,
       )

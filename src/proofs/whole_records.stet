@@ -39,17 +39,6 @@ proof fn masked_byte(loaded: u64, spare: ByteSet, moved: u64, place: Int) {
     == byte_of(if shuffle.has(spare, place) { loaded } else { moved }, place)
 }
 
-// Whether the transfer carries a byte of some field to or from this cell.
-spec fn moves_cell(each: Transfer, fields: [PlacedField], cell: u64) -> Bool {
-  any piece in each.pieces {
-    any byte in 0..8 {
-      piece.access.places[byte] is not none
-        and fields.get(piece.field) is some(field)
-        and field.cells.get(byte) == cell
-    }
-  }
-}
-
 // Whichever field has this cell, the byte of its value that belongs there is `wanted`.
 spec fn belongs(fields: [PlacedField], values: [u64], cell: u64, wanted: u8) -> Bool {
   every position, field in fields {
@@ -73,7 +62,13 @@ proof fn transfer_sets_place(
   require 0 <= place < 8, cell_at(path, store.access, place) == cell
 
   claim ram.after_transfer(path, store, values).at(cell)
-    == if moves_cell(store, fields, cell) { wanted } else { ram.at(cell) }
+    == if store.moves(fields, cell) {
+      wanted
+    } else if covers(store.access, path, cell) {
+      0
+    } else {
+      ram.at(cell)
+    }
 
   lead = store.access
   prove every piece in store.pieces {
@@ -104,7 +99,13 @@ proof fn transfer_sets_cell(
   require store.is_wired_to(path, fields), belongs(fields, values, cell, wanted)
 
   claim ram.after_transfer(path, store, values).at(cell)
-    == if moves_cell(store, fields, cell) { wanted } else { ram.at(cell) }
+    == if store.moves(fields, cell) {
+      wanted
+    } else if covers(store.access, path, cell) {
+      0
+    } else {
+      ram.at(cell)
+    }
 
   lead = store.access
   if range_list(0, 8).first_where(place => cell_at(path, lead, place) == cell) is some(place) {
@@ -121,24 +122,42 @@ proof fn transfer_sets_cell(
   }
 }
 
+spec fn are_stores_of(
+  stores: [Transfer],
+  path: Wiring,
+  fields: [PlacedField],
+  span: Span?,
+) -> Bool {
+  every store in stores {
+    store.is_wired_to(path, fields) and store.stays_in(path, fields, span)
+  }
+}
+
 proof fn transfers_set_cell(
   ram: Ram,
   path: Wiring,
   stores: [Transfer],
   fields: [PlacedField],
+  span: Span?,
   values: [u64],
   cell: u64,
   wanted: u8,
 ) {
-  require every store in stores { store.is_wired_to(path, fields) }
-  require belongs(fields, values, cell, wanted)
+  require are_stores_of(stores, path, fields, span)
+  require belongs(fields, values, cell, wanted), wanted == 0 or not is_padding(cell, fields, span)
 
   claim ram.after_transfers(path, stores, values).at(cell)
-    == if any store in stores { moves_cell(store, fields, cell) } { wanted } else { ram.at(cell) }
+    == if any store in stores {
+      store.moves(fields, cell) or covers(store.access, path, cell)
+    } {
+      wanted
+    } else {
+      ram.at(cell)
+    }
 
   if stores.last() is some(last) {
     earlier = stores[..stores.size - 1]
-    transfers_set_cell(ram, path, earlier, fields, values, cell, wanted)
+    transfers_set_cell(ram, path, earlier, fields, span, values, cell, wanted)
     before = ram.after_transfers(path, earlier, values)
     transfer_sets_cell(before, path, last, fields, values, cell, wanted)
   }
@@ -149,11 +168,12 @@ proof fn transfers_set_byte(
   path: Wiring,
   stores: [Transfer],
   fields: [PlacedField],
+  span: Span?,
   values: [u64],
   position: Size,
   byte: Size,
 ) {
-  require every store in stores { store.is_wired_to(path, fields) }
+  require are_stores_of(stores, path, fields, span)
   require are_apart(fields), values.size == fields.size
   require position < fields.size, byte < fields[position].cells.size
 
@@ -171,7 +191,7 @@ proof fn transfers_set_byte(
     }
   }
 
-  transfers_set_cell(ram, path, stores, fields, values, cell, byte_of(values[position], byte))
+  transfers_set_cell(ram, path, stores, fields, span, values, cell, byte_of(values[position], byte))
 }
 
 proof fn transfers_scatter(
@@ -179,9 +199,10 @@ proof fn transfers_scatter(
   path: Wiring,
   stores: [Transfer],
   fields: [PlacedField],
+  span: Span?,
   values: [u64],
 ) {
-  require every store in stores { store.is_wired_to(path, fields) }
+  require are_stores_of(stores, path, fields, span)
   require are_apart(fields), values.size == fields.size
 
   spec after = ram.after_transfers(path, stores, values)
@@ -195,13 +216,21 @@ proof fn transfers_scatter(
         }
     }
   } by {
-    transfers_set_byte(ram, path, stores, fields, values, position, byte)
+    transfers_set_byte(ram, path, stores, fields, span, values, position, byte)
   }
 
   claim every cell: u64 {
-    if every field in fields { not field.cells.has(cell) } { after.at(cell) == ram.at(cell) }
+    if every field in fields { not field.cells.has(cell) } {
+      after.at(cell)
+        == if is_padding(cell, fields, span) and any_covers(stores, path, cell) {
+          0
+        } else {
+          ram.at(cell)
+        }
+    }
   } by {
-    transfers_set_cell(ram, path, stores, fields, values, cell, ram.at(cell))
+    wanted = if is_padding(cell, fields, span) { 0 } else { ram.at(cell) }
+    transfers_set_cell(ram, path, stores, fields, span, values, cell, wanted)
   }
 }
 
@@ -318,14 +347,13 @@ proof fn early_read_sees_no_change(
   reader: Wiring,
   loads: [Transfer],
   fields: [PlacedField],
+  span: Span?,
   values: [u64],
   last: Size,
 ) {
   require are_apart(fields), values.size == fields.size, last < fields.size, fields[last].is_last
-  require every store in stores {
-    store.is_wired_to(writer, fields) and not store.has_last(fields)
-  }
-
+  require are_stores_of(stores, writer, fields, span)
+  require every store in stores { not store.has_last(fields) }
   require every load in loads { load.is_wired_to(reader, fields) }
   require every at in 1..loads.size { not loads[at].has_last(fields) }
   require views.size > 0, views[0] == ram.after_transfers(writer, stores, values)
@@ -334,7 +362,7 @@ proof fn early_read_sees_no_change(
 
   prove every byte in 0..8 { not any_carries(stores, last, byte) }
 
-  transfers_scatter(ram, writer, stores, fields, values)
+  transfers_scatter(ram, writer, stores, fields, span, values)
   transfers_gather(ram, views, reader, loads, fields, last, ram)
   transfers_gather(ram, [], reader, loads, fields, last, ram)
   same_bytes_are_equal(
