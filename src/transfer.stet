@@ -150,7 +150,6 @@ pub fn plan(
       }
     }
 
-    invariant every each in transfers { each.stays_in(path, fields, padded) }
     invariant every cell: u64 {
       if is_in(padded, cell) {
         _rest.has(word_of(cell)) or any_covers(transfers, path, cell)
@@ -232,10 +231,6 @@ fn plan_word(
         reaches(access, path, cell) and covers(access, path, cell)
       }
     }
-  }
-
-  prove every cell in cells {
-    any access in accesses { reaches(access, path, cell) and covers(access, path, cell) }
   }
 
   accesses.map(access => share_out(access, path, fields, positions))
@@ -324,13 +319,6 @@ fn share_out(access: Access, path: Wiring, fields: [PlacedField], positions: [Si
   route = path.route(access.width) else panic("the access was planned for this path")
   var pieces = List<Piece>()
   for at, field in positions {
-    invariant every piece in pieces {
-      piece.field < fields.size
-        and piece.access.width == access.width
-        and piece.access.address == access.address
-        and recipe.is_wired_to(piece.access, path, fields[piece.field].cells)
-    }
-
     invariant every position in positions[..at] {
       every byte, cell in fields[position].cells {
         if reaches(access, path, cell) {

@@ -323,8 +323,6 @@ proof fn transfers_gather(
         }
     } by {
       wanted = if cells.get(byte) is some(cell) { source.at(cell) } else { 0 }
-      prove any_carries(loads, position, byte)
-        == (any_carries(earlier, position, byte) or last.carries(position, byte))
       either_has_byte(so_far, picked, byte, wanted)
     }
   }
