@@ -60,6 +60,16 @@ shown = timed("transfers of one record of 50,000 fields", "transfers", "unit").s
 assert [at for at, line in enumerate(shown) if " z" in line] == [1, len(shown) - 1]
 assert timed("its header", "header", "unit", "p").count("_get_f") == 50_000
 
+# The largest spans, end to end up to the last address, stored a byte at a time.
+lines = ["processor p big widths 8"]
+for record in range(10):
+    base = 2**64 - 65536 * (record + 1)
+    lines += [f"record r{record} at {base} big size 65536", "u8 z at 9 last"]
+save("unit", lines)
+shown = timed("transfers of 10 records of 65,536 bytes", "transfers", "unit")
+assert shown.count("(padding)") == 10 * 65535 and shown.endswith(" z\n")
+assert timed("their header", "header", "unit", "p").count("lanes_bits = 0;") == 10 * 65535
+
 check_identify("30,000 loads", bridges, [names] * 2, names[:2], 1000)
 check_identify("100 million unrelated wirings", bridges, [names] * 8, rng.choices(names, k=8), 1)
 
