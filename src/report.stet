@@ -133,12 +133,13 @@ pub fn transfers(fields: [PlacedField], viewers: [Viewer], memory: Memory) -> Te
   for viewer in viewers {
     name = viewer.name.pad_end(name_width)
     for each in transfer.plan(viewer.path, fields, span, :reading) {
-      text.add("  {name}  read   load{cargo(each, fields)}\n")
+      text.add("  {name}  read   load{cargo(each, fields, has_padding: false)}\n")
     }
 
     for each in transfer.plan(viewer.path, fields, span, :writing) {
       comment = warning(each.spare_cells(viewer.path), memory)
-      text.add("  {name}  write  store{cargo(each, fields)}{comment}\n")
+      has_padding = span is not none and each.has_padding()
+      text.add("  {name}  write  store{cargo(each, fields, has_padding)}{comment}\n")
     }
   }
 
@@ -146,9 +147,9 @@ pub fn transfers(fields: [PlacedField], viewers: [Viewer], memory: Memory) -> Te
 }
 
 // What follows "load" or "store", as in "32(0x104)  speed, gear".
-fn cargo(access: Transfer, fields: [PlacedField]) -> Text {
+fn cargo(access: Transfer, fields: [PlacedField], has_padding: Bool) -> Text {
   var names = access.pieces.map(piece => fields[piece.field].own_name())
-  if access.has_padding() { names.push("(padding)") }
+  if has_padding { names.push("(padding)") }
   "{access.width().bits()}({hex(access.address())})  {names.join(", ")}"
 }
 

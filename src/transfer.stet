@@ -102,7 +102,7 @@ fn Transfer.gaps(self) -> ByteSet {
 // The gaps that a store has to put back as they were. The others are padding, and get zeros.
 pub fn Transfer.spare_bytes(self) -> ByteSet { @gaps() & @access.spare_bytes() }
 
-pub fn Transfer.has_padding(self) -> Bool { @gaps() != @spare_bytes() }
+pub fn Transfer.has_padding(self) -> Bool { (@gaps() & ~@access.spare_bytes()) != 0 }
 
 // The addresses in memory of the spare bytes.
 pub fn Transfer.spare_cells(self, path: Wiring) -> List<u64> {
