@@ -62,6 +62,10 @@ or `big`, they lie in memory at their declared addresses in that order. If it's 
 they lie wherever that processor's plain stores put them. One field's line in each record may end
 with `last`, which only matters to whole records.
 
+A record's line may end with `size N`, where N is from 1 to 65536. The record then spans the N bytes
+of memory from its address, whatever its layout, and can't run past the last address. Each of its
+fields has to lie wholly within that span in memory. The span's other bytes are its **padding**.
+
 ## Layouts and recipes
 
     $ lanes layout examples/dashboard.unit -r trip -p chimes
@@ -124,8 +128,9 @@ In examples/mail.unit, engine posts a message and gauges polls for it:
       gauges  write  store16(0x2006)  ready, kind
 
 Each line lists the fields that its access carries, wholly or partly. A read takes the fewest loads,
-and then the narrowest. A write touches the fewest bytes outside the record's fields, and then takes
-the fewest stores. A store that covers such bytes loads and merges them, and is marked `not atomic`.
+and then the narrowest. A write touches the fewest bytes outside the record's fields and padding,
+and then takes the fewest stores. A store that covers such bytes loads and merges them, and is
+marked `not atomic`.
 
 Accesses go in order of the processor's addresses, except that the `last` field is loaded first and
 stored last. So if a whole read overlaps one whole write and sees that field change, it gets all of
@@ -188,7 +193,26 @@ header is C99 or later. It can be included twice, beside others for the same pro
 several files of one program. Its other names begin with `lanes_` or `LANES_`.
 
 A `-` in a name becomes `_`. `header` refuses the line of a name that still wouldn't compile, like
-`default` or `4wd`, and the later line of two whose names would collide.
+`default` or `4wd`, and the later line of two whose names would collide. It only checks the records
+that it prints, so headers made with `-r` can collide, as those of `door-lock` and `door_lock`
+would. The compiler reports that, if a file includes both.
+
+### Padding
+
+If a record has a `size`, a whole write stores zero in all of its padding, and so needn't merge it.
+In examples/dashboard.unit, chimes writes `trip` with two stores that aren't atomic. If its line is
+`record trip at 0x110 little size 12`, there are none:
+
+    chimes  write  store32(0x110)  number, fuel
+    chimes  write  store32(0x114)  time, (padding)
+    chimes  write  store32(0x118)  time, (padding)
+
+A store that carries only padding lists `(padding)` alone. Layouts, recipes, getters, setters,
+structs and whole reads are the same with or without a size, and a `not atomic` comment calls
+padding `unnamed bytes`.
+
+`transfers` and `header` refuse to show a record that has another record's field in its padding,
+since a whole write would zero that field.
 
 ## Identifying a wiring
 
@@ -228,15 +252,18 @@ before the text is printed.
 
 **Whole records** (src/whole_records.stet).
 - Proved: what one processor writes, whole or by field, any other reads back, either way. A whole
-  write leaves every byte outside its record's fields as it was. These are about reads and writes
-  that run one at a time.
+  write by any processor leaves its record's padding all zero, and every byte outside its fields
+  and padding as it was. These are about reads and writes that run one at a time.
+- Proved: the check of a record's padding fails just if another record has a field there. If it
+  passes, a whole write changes no other record's field.
 - Proved: if a whole read overlaps one whole write and sees the `last` field change, it gets all of
   that write's values. That supposes that each access is indivisible, that they reach memory in
   order, and that nothing else writes meanwhile.
 - Proved: transfers use only aligned accesses that the path allows. The check of a `last` field
   fails just if more than one load, or more than one store, would carry it.
-- Only tested: that `last` is read from the right line, that the check is made for each processor
-  and record that's shown, the order of the other accesses, and what `transfers` prints.
+- Only tested: that `last` and `size` are read from the right lines, that each record is written
+  with its own span, that both checks are made for all that's shown, the order of the other
+  accesses, and what `transfers` prints.
 - Only tested: everything about the header's text. If there's a C compiler, the headers of random
   units are compiled as C99 to C2x with warnings as errors, and run on the model of the hardware,
   with each access compared to `transfers` and `recipes`. C's keywords, the compiler's macros and
@@ -258,8 +285,10 @@ before the text is printed.
   It's refused as an overlap just if it would share a byte with one that's already placed.
 - Proved: a `like` record has a place for a field just if it's one aligned access that the path
   allows.
+- Proved: the check of a field against a span fails just if one of its bytes is outside it.
 - Only tested: that every described field is placed, by its own record's layout and under its own
-  name, and that a `like` record gets its own processor's path.
+  name, that it's checked against its own record's span, and that a `like` record gets its own
+  processor's path.
 
 **Identifying.**
 - Proved: the search finds every choice of candidates under which each load would return its
@@ -272,8 +301,8 @@ before the text is printed.
 **The fewest accesses** is only tested, against the best of all the aligned accesses that a path
 allows. That's done for every size of field at every offset with every set of widths, for scattered
 fields behind random bridges, and for the printed recipes of random units. For whole records, it's
-done for every set of bytes in 8 with every set of widths, behind random bridges, and for the
-printed transfers of random units.
+done for every set of bytes in 8 and every span of up to 9 with every set of widths, behind random
+bridges, and for the printed transfers of random units, with and without sizes.
 
 **Input and output.**
 - Proved: a word that's read as a capture's address or value is accepted just if it's `0x` and a
