@@ -133,13 +133,15 @@ and then takes the fewest stores. A store that covers such bytes loads and merge
 marked `not atomic`.
 
 Accesses go in order of the processor's addresses, except that the `last` field is loaded first and
-stored last. So if a whole read overlaps one whole write and sees that field change, it gets all of
-that write's values. A `last` field that a processor would split between accesses is refused.
+stored last. So if a whole read overlaps one whole write, and finds that field changed from what it
+held just before that write, it gets all of that write's values. A `last` field that a processor's
+whole read or write would split between accesses is refused. Its setter may still split it.
 
 **`last` relies on accesses reaching memory in the order they're made,** both stores and loads. If
 the compiler, a cache, a write buffer or a bridge could reorder them, your `loadN` and `storeN` have
 to prevent it, with `volatile` and whatever barriers the processor needs. It's no lock, either: a
-read that overlaps a second write can get some of each.
+read can get one write's `last` field with some of the next write's values. So a writer has to wait
+until its message has been taken, as engine does below.
 
 Each processor gets its own header:
 
@@ -244,8 +246,8 @@ before the text is printed.
 - Proved: for any value and any contents of memory, what one processor's recipe writes is what any
   other's reads, cut to the field's size. That includes the swaps, shifts and masks.
 - Proved: a write leaves every byte outside its field as it was, so other fields read the same.
-  Both of these are about recipes that run one at a time. A store with no spare bytes doesn't even
-  touch a byte outside its field.
+  Both of these are about recipes that run one at a time. A store that doesn't load and merge never
+  even touches a byte outside its field.
 - Only tested: that the printed C says what was proved, and which stores are marked `not atomic`
   with which names. On random units, the recipes are run as printed on a separate model of the
   hardware, both by Python and by a C compiler, if there is one.
@@ -254,16 +256,18 @@ before the text is printed.
 - Proved: what one processor writes, whole or by field, any other reads back, either way. A whole
   write by any processor leaves its record's padding all zero, and every byte outside its fields
   and padding as it was. These are about reads and writes that run one at a time.
-- Proved: the check of a record's padding fails just if another record has a field there. If it
-  passes, a whole write changes no other record's field.
-- Proved: if a whole read overlaps one whole write and sees the `last` field change, it gets all of
-  that write's values. That supposes that each access is indivisible, that they reach memory in
-  order, and that nothing else writes meanwhile.
-- Proved: transfers use only aligned accesses that the path allows. The check of a `last` field
-  fails just if more than one load, or more than one store, would carry it.
-- Only tested: that `last` and `size` are read from the right lines, that each record is written
-  with its own span, that both checks are made for all that's shown, the order of the other
-  accesses, and what `transfers` prints.
+- Proved: a record's padding is refused exactly when another record has a field there. Otherwise a
+  whole write changes no other record's field.
+- Proved: if a whole read overlaps one whole write, and finds the `last` field changed from what it
+  held just before that write, it gets all of that write's values. That supposes that each access
+  is indivisible, that they reach memory in order, and that nothing else writes meanwhile. It isn't
+  enough that the field has changed since the reader's previous read.
+- Proved: a `last` field is refused exactly when a whole read or write would split it between
+  accesses.
+- Proved: transfers use only aligned accesses that the path allows.
+- Only tested: that each record gets its own fields, `last` and span from the description, and that
+  its padding and `last` are checked whenever `transfers` or `header` shows it. So are the order of
+  the other accesses, and what `transfers` prints, including which stores are marked `not atomic`.
 - Only tested: everything about the header's text. If there's a C compiler, the headers of random
   units are compiled as C99 to C2x with warnings as errors, and run on the model of the hardware,
   with each access compared to `transfers` and `recipes`. C's keywords, the compiler's macros and
@@ -273,8 +277,8 @@ before the text is printed.
 - Checked each time that a step's permutation is made: it loses or doubles no byte. It's proved that
   composing them keeps that true.
 - Proved: a step that's accepted moves bytes as the table above says, and keeps an access together.
-  A step other than `order` is refused just if it would misalign an access, or if the access is too
-  narrow to have the two parts that it swaps.
+  A step other than `order` is refused exactly when it would misalign an access, or the access is
+  too narrow to have the two parts that it swaps.
 - Proved: a path takes each byte where its processor and then each of its bridges would, in order.
   It allows just the widths that they all have, and a recipe uses only aligned accesses of those.
 - Only tested: which `order` steps are refused, putting the steps of one line together, and what
@@ -282,10 +286,10 @@ before the text is printed.
 
 **Fields.**
 - Proved: each kind of layout puts a field where it should, with its bytes at different addresses.
-  It's refused as an overlap just if it would share a byte with one that's already placed.
-- Proved: a `like` record has a place for a field just if it's one aligned access that the path
-  allows.
-- Proved: the check of a field against a span fails just if one of its bytes is outside it.
+  A field is refused as an overlap exactly when it would share a byte with an earlier one.
+- Proved: a `like` record has a place for a field exactly when the field is one aligned access that
+  the path allows.
+- Proved: a field is refused as outside its span exactly when one of its bytes is outside it.
 - Only tested: that every described field is placed, by its own record's layout and under its own
   name, that it's checked against its own record's span, and that a `like` record gets its own
   processor's path.
@@ -305,9 +309,9 @@ done for every set of bytes in 8 and every span of up to 9 with every set of wid
 bridges, and for the printed transfers of random units, with and without sizes.
 
 **Input and output.**
-- Proved: a word that's read as a capture's address or value is accepted just if it's `0x` and a
-  hexadecimal number of up to 64 bits, and one that's read as a byte just if it's two hexadecimal
-  digits. Each gets its hexadecimal value.
+- Proved: a capture's numbers are read as hexadecimal. An address or a value counts as a number
+  exactly when it's `0x` and up to 64 bits in hexadecimal, and a byte exactly when it's two
+  hexadecimal digits.
 - Proved: nothing goes to standard output when a file is refused.
 - Only tested: the rest of reading the files, including which word is read as what, what else is
   refused and its line number. So are which processors `-p` shows, and the exit codes.
