@@ -516,6 +516,70 @@ test "the commands that go field by field ignore last" with scenarios {
   })
 }
 
+test "a last field is written by the narrowest store that holds all of it, if there is one"
+    with scenarios {
+  with_tool(() => {
+    write_file(
+      "unit",
+      "processor p little widths 8 32\nrecord a at 0x100 little size 4\nu16 seq at 1 last",
+    )
+    expect run_command("recipes unit") == printed("""
+      a.seq: u16
+        p  read   v = (load32(0x100) >> 8) & 0xffff;
+        p  write  store32(0x100, (load32(0x100) & 0xff0000ff) | ((v << 8) & 0xffff00));  // not atomic: rewrites unnamed bytes
+      """)
+    expect run_command("header unit p").stdout.contains("""
+      static inline void a_set_seq(uint64_t lanes_value) \{
+        uint64_t lanes_bits;
+        lanes_bits = load32(0x100);
+        lanes_bits &= 0xff0000ff;
+        lanes_bits |= (lanes_value << 8) & 0xffff00;
+        store32(0x100, (uint32_t)lanes_bits);  // not atomic: rewrites unnamed bytes
+      }
+      """)
+
+    write_file(
+      "unit",
+      """
+        processor p little widths 8 32 64
+        record a at 0x100 little
+          u8  x     at 0
+          u16 seq   at 1 last
+          u16 plain at 5
+        record b at 0x200 little
+          u16 seq at 3 last
+        record c at 0x300 little
+          u16 seq at 7 last
+        record d at 0x400 little
+          u8 ready at 1 last
+        """,
+    )
+    expect run_command("recipes unit") == printed("""
+      a.x: u8
+        p  read   v = load8(0x100);
+        p  write  store8(0x100, v);
+      a.seq: u16
+        p  read   v = (load32(0x100) >> 8) & 0xffff;
+        p  write  store32(0x100, (load32(0x100) & 0xff0000ff) | ((v << 8) & 0xffff00));  // not atomic: rewrites a.x, unnamed bytes
+      a.plain: u16
+        p  read   v = (load32(0x104) >> 8) & 0xffff;
+        p  write  store8(0x105, v);
+        p  write  store8(0x106, v >> 8);
+      b.seq: u16
+        p  read   v = (load64(0x200) >> 24) & 0xffff;
+        p  write  store64(0x200, (load64(0x200) & 0xffffff0000ffffff) | ((v << 24) & 0xffff000000));  // not atomic: rewrites unnamed bytes
+      c.seq: u16
+        p  read   v = load8(0x307);
+        p  read   v |= load8(0x308) << 8;
+        p  write  store8(0x307, v);
+        p  write  store8(0x308, v >> 8);
+      d.ready: u8
+        p  read   v = load8(0x401);
+        p  write  store8(0x401, v);
+      """)
+  })
+}
+
 const every_command: List<Text> = [
   "paths unit",
   "layout unit",
