@@ -2,7 +2,7 @@
 // Nothing here is built into the program.
 import ./description { Span }
 import ./memory { Cells, Memory, PlacedField, are_distinct }
-import ./recipe { Access, carry_all, is_wired_to, plan }
+import ./recipe { Access, Direction, carry_all, is_wired_to, plan }
 import ./report { Viewer }
 import ./shuffle { ByteSet, mask_of, value_of }
 import ./steps { Place }

@@ -182,6 +182,16 @@ pub proof fn record_reads_back(
   }
 }
 
+// If a record is accepted, its last field's own recipes are one store and one load. So nobody can
+// see half of it change, whether they use the whole record or just that field.
+pub proof fn last_is_never_torn(viewer: Viewer, fields: [PlacedField], span: Span?, last: Size) {
+  require last < fields.size, fields[last].is_last
+
+  claim if transfer.check_last(viewer.name, viewer.path, fields, span) returns _ {
+    every direction: Direction { plan(viewer.path, fields[last].cells, direction).size == 1 }
+  }
+}
+
 // Memory goes through these views as the stores are made. `made` counts those that each one has.
 spec fn Ram.passes_through(
   self,

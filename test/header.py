@@ -179,7 +179,11 @@ def check_unit(rng, seed, paths, records, lasts, spans):
             for field, cells in fields.items():
                 recipe = recipes[f"{record}.{field}"]
                 check_writes(unit, name, f"{record}_set_{field}", {field: cells}, recipe)
+                setter = unit.accesses
                 check_reads(unit, name, f"{record}_get_{field}", {field: cells}, recipe)
+                if record in lasts and field == lasts[record][0]:
+                    assert sum("store" in each for each in setter) == 1, (name, record, setter)
+                    assert len(unit.accesses) == 1, (name, record, unit.accesses)
                 shown += [line for line in recipe if line.split()[0] == name]
 
             # The header's stores have the same comments as the ones that are shown, in order.

@@ -8,7 +8,7 @@ import re
 from collections import defaultdict
 from functools import partial
 
-from hardware import WIDTHS, random_unit, save, sections
+from hardware import WIDTHS, random_records, save, sections
 
 
 def swap(size, value):
@@ -39,24 +39,29 @@ def check_warning(statement, path, cells, fields):
         owners.get(cell, "unnamed bytes") for cell in spare}, statement
 
 
-def check_shortest(statements, path, cells, is_write):
-    """No set of the accesses that the hardware can make does better than the recipe."""
+def check_shortest(statements, path, cells, is_write, is_last):
+    """No set of the accesses that the hardware can make does better than the recipe.
+
+    For a last field, any single store is better than several.
+    """
     def spare(reached):
         return len(reached - set(cells)) if is_write else 0
 
-    best = {frozenset(): (0, 0)}
+    best, single = {frozenset(): (0, 0)}, []
     for line in {cell // 16 * 16 for cell in cells}:
         for width in path.widths:
             for address in range(line, line + 16, width // 8):
                 reached = set(path.cells(width, address))
                 if reached.isdisjoint(cells):
                     continue
+                if is_last and reached.issuperset(cells):
+                    single.append((spare(reached), 1))
                 for carried, (spare_so_far, count) in list(best.items()):
                     more = carried | reached.intersection(cells)
                     score = (spare_so_far + spare(reached), count + 1)
                     best[more] = min(score, best.get(more, score))
     found = sum(spare(accessed_cells(statement, path)) for statement in statements), len(statements)
-    assert found == best[frozenset(cells)], f"{statements} isn't the shortest"
+    assert found == min(single or [best[frozenset(cells)]]), f"{statements} isn't the shortest"
 
     # Each line makes one access, and a load as well if it has spare bytes to put back.
     for statement in statements:
@@ -64,7 +69,7 @@ def check_shortest(statements, path, cells, is_write):
         assert len(re.findall(r"(?:load|store)\d+\(", statement)) == expected, statement
 
 
-def check_recipes(rng, paths, fields):
+def check_recipes(rng, paths, fields, last_fields):
     printed = sections("recipes")
     assert list(printed) == list(fields)
     memory = {cell // 16 * 16 + lane: rng.randrange(256)
@@ -75,7 +80,8 @@ def check_recipes(rng, paths, fields):
             processor, direction, statement = line.split(None, 2)
             recipes[processor, direction].append(statement)
         for (processor, direction), statements in recipes.items():
-            check_shortest(statements, paths[processor], cells, direction == "write")
+            check_shortest(statements, paths[processor], cells, direction == "write",
+                           field in last_fields)
         for writer, path in paths.items():
             # The value has stray bits above the field's size, which mustn't be stored.
             value = rng.getrandbits(64)
@@ -116,12 +122,15 @@ def check_paths(paths):
 
 for seed in range(300):
     rng = random.Random(seed)
-    lines, paths, fields = random_unit(rng)
+    lines, paths, records, lasts, _ = random_records(rng, has_sizes=False)
+    fields = {f"{record}.{field}": cells
+              for record, members in records.items() for field, cells in members.items()}
+    last_fields = {f"{record}.{field}" for record, (field, _) in lasts.items()}
     save("unit", lines)
     try:
         check_paths(paths)
         check_layout(paths, fields)
-        check_recipes(rng, paths, fields)
+        check_recipes(rng, paths, fields, last_fields)
     except Exception:
         print(f"With seed {seed}:", *lines, sep="\n")
         raise
