@@ -60,7 +60,7 @@ path allows the widths that it and all those bridges have.
 A **record**'s fields are `u8`, `u16`, `u24` and so on up to `u64`, at any offset. If it's `little`
 or `big`, they lie in memory at their declared addresses in that order. If it's `like` a processor,
 they lie wherever that processor's plain stores put them. One field's line in each record may end
-with `last`, which only matters to whole records.
+with `last`, which marks the field that a reader polls.
 
 A record's line may end with `size N`, where N is from 1 to 65536. The record then spans the N bytes
 of memory from its address, whatever its layout, and can't run past the last address. Each of its
@@ -99,8 +99,11 @@ the processor's own byte order. `storeN` and `swapN` use the low N bits of their
 `swapN` reverses those bytes.
 
 A read takes the fewest loads. A write touches the fewest bytes outside its field, and then takes
-the fewest stores. Recipes take no locks: a store marked `not atomic` can undo another processor's
-write to the fields that it names, and a recipe of several lines can be seen half done.
+the fewest stores. But a `last` field is written by one store wherever the path allows one that
+holds all of it. That's the narrowest such store, even if it has to merge other bytes.
+
+Recipes take no locks: a store marked `not atomic` can undo another processor's write to the fields
+that it names, and a recipe of several lines can be seen half done.
 
 ## Exchanging whole records
 
@@ -135,7 +138,8 @@ marked `not atomic`.
 Accesses go in order of the processor's addresses, except that the `last` field is loaded first and
 stored last. So if a whole read overlaps one whole write, and finds that field changed from what it
 held just before that write, it gets all of that write's values. A `last` field that a processor's
-whole read or write would split between accesses is refused. Its setter may still split it.
+whole read or write would split between accesses is refused. So in any header, its setter makes one
+store and its getter one load.
 
 **`last` relies on accesses reaching memory in the order they're made,** both stores and loads. If
 the compiler, a cache, a write buffer or a bridge could reorder them, your `loadN` and `storeN` have
@@ -263,7 +267,8 @@ before the text is printed.
   is indivisible, that they reach memory in order, and that nothing else writes meanwhile. It isn't
   enough that the field has changed since the reader's previous read.
 - Proved: a `last` field is refused exactly when a whole read or write would split it between
-  accesses.
+  accesses. If it isn't refused, its own recipes are one store and one load. That the store is the
+  narrowest is only tested.
 - Proved: transfers use only aligned accesses that the path allows.
 - Only tested: that each record gets its own fields, `last` and span from the description, and that
   its padding and `last` are checked whenever `transfers` or `header` shows it. So are the order of

@@ -22,6 +22,7 @@ pub type Layout =
   | like(Text)          // wherever the named processor's plain stores put them
 
 // A whole write stores the field that `is_last` after the others, and a whole read loads it first.
+// Its own recipe writes it with one store, if the path has one that holds it.
 pub data Field { line_number: Int, address: u64, size: ByteCount, is_last: Bool }
   where address <= u64.max_value() - u64(size - 1)
 

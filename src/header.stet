@@ -100,7 +100,7 @@ fn setter(field: PlacedField, viewer: Viewer, memory: Memory) -> Text {
 
 // A field's recipe, as the transfers of a record that has only that field.
 fn recipe_for(field: PlacedField, viewer: Viewer, direction: Direction) -> List<Transfer> {
-  accesses = recipe.plan(viewer.path, field.cells, direction)
+  accesses = recipe.for_field(viewer.path, field, direction)
   accesses.map(access => Transfer { access, pieces: [Piece { field: 0, access }] })
 }
 

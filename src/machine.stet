@@ -2,7 +2,7 @@
 // Nothing here is built into the program.
 import ./description { Span }
 import ./memory { Cells, Memory, PlacedField, are_distinct }
-import ./recipe { Access, Direction, carry_all, is_wired_to, plan }
+import ./recipe { Access, carry_all, for_field, is_wired_to }
 import ./report { Viewer }
 import ./shuffle { ByteSet, mask_of, value_of }
 import ./steps { Place }
@@ -96,22 +96,22 @@ spec fn Ram.after_stores(self, path: Wiring, stores: [Access], v: u64) -> Ram {
 // A read gives the bytes in the field's cells, with zeros above them.
 pub proof fn reads_its_field(ram: Ram, reader: Viewer, field: PlacedField) {
   claim every byte in 0..8 {
-    byte_of(ram.after_loads(reader.path, plan(reader.path, field.cells, :reading)), byte)
+    byte_of(ram.after_loads(reader.path, for_field(reader.path, field, :reading)), byte)
       == if field.cells.get(byte) is some(cell) { ram.at(cell) } else { 0 }
   }
 
-  if plan(reader.path, field.cells, :reading) returns loads {
+  if for_field(reader.path, field, :reading) returns loads {
     loads_gather(ram, reader.path, loads, field.cells)
   }
 }
 
 // A write puts the value's bytes in the field's cells, and leaves every other byte of memory alone.
 pub proof fn writes_only_its_field(ram: Ram, writer: Viewer, field: PlacedField, v: u64) {
-  spec after = ram.after_stores(writer.path, plan(writer.path, field.cells, :writing), v)
+  spec after = ram.after_stores(writer.path, for_field(writer.path, field, :writing), v)
   claim every byte, cell in field.cells { after.at(cell) == byte_of(v, byte) }
   claim every cell: u64 { field.cells.has(cell) or after.at(cell) == ram.at(cell) }
 
-  if plan(writer.path, field.cells, :writing) returns stores {
+  if for_field(writer.path, field, :writing) returns stores {
     stores_scatter(ram, writer.path, stores, field.cells, v)
   }
 }
@@ -130,8 +130,8 @@ pub proof fn value_reads_back(
   field: PlacedField,
   v: u64,
 ) {
-  spec after = ram.after_stores(writer.path, plan(writer.path, field.cells, :writing), v)
-  spec found = after.after_loads(reader.path, plan(reader.path, field.cells, :reading))
+  spec after = ram.after_stores(writer.path, for_field(writer.path, field, :writing), v)
+  spec found = after.after_loads(reader.path, for_field(reader.path, field, :reading))
   claim found == low_bytes(v, field.cells.size)
 
   writes_only_its_field(ram, writer, field, v)
@@ -152,8 +152,8 @@ pub proof fn other_fields_survive(
 ) {
   require written < placed.fields.size, other < placed.fields.size, written != other
 
-  spec stores = plan(writer.path, placed.fields[written].cells, :writing)
-  spec loads = plan(reader.path, placed.fields[other].cells, :reading)
+  spec stores = for_field(writer.path, placed.fields[written], :writing)
+  spec loads = for_field(reader.path, placed.fields[other], :reading)
   spec after = ram.after_stores(writer.path, stores, v)
   claim after.after_loads(reader.path, loads) == ram.after_loads(reader.path, loads)
 
@@ -166,7 +166,7 @@ pub proof fn other_fields_survive(
 // A store with no spare bytes is printed without a warning. It touches nothing outside its field,
 // so it can't undo another processor's write, however the two are timed.
 pub proof fn plain_stores_stay_inside(writer: Viewer, field: PlacedField) {
-  claim every store in plan(writer.path, field.cells, :writing) {
+  claim every store in for_field(writer.path, field, :writing) {
     every place in 0..8 {
       if store.spare_bytes() == 0 and cell_at(writer.path, store, place) is some(cell) {
         field.cells.has(cell)

@@ -493,7 +493,7 @@ test "a header has the chosen records that have fields, and only their names mat
   })
 }
 
-test "the commands that go field by field ignore last" with scenarios {
+test "the commands that go field by field accept a last field that has to be split" with scenarios {
   with_tool(() => {
     write_file("unit", small_and_wide)
     write_file("plain", small_and_wide.replace(" last", ""))

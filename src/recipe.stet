@@ -1,6 +1,6 @@
 // Chooses the loads that read a field, and the stores that write it.
 import ./description { Processor }
-import ./memory { Cells, are_distinct }
+import ./memory { Cells, PlacedField, are_distinct }
 import ./shuffle { ByteSet, Moves, Term }
 import ./steps { Place, Width }
 import ./wiring { Route, Spot, Wiring, is_aligned }
@@ -15,8 +15,39 @@ pub type Access { pub readonly width: Width, pub readonly address: u64, pub read
   where address % u64(width.bytes) == 0
   claim shuffle.are_possible(@places, 8, @width.bytes)
 
-// Returns the accesses of a recipe, in order of address. A read takes as few as it can. A write
-// touches as few bytes outside its field as it can, and then takes as few as that allows.
+// Returns the accesses of a field's recipe. A last field is written by the narrowest store that
+// holds all of it, if there is one, since a reader could otherwise see half of it change.
+pub fn for_field(path: Wiring, field: PlacedField, direction: Direction) -> List<Access> {
+  proved require Width.all.any(width => path.allows(width))
+
+  claim never panics
+  claim terminates
+  claim every access in result { path.allows(access.width) }
+  claim every access in result { is_wired_to(access, path, field.cells) }
+  claim carry_all(result, field.cells.size)
+  claim if field.is_last and fit_one_access(field.cells, path.routes()) { result.size == 1 }
+
+  if field.is_last and direction is :writing {
+    for route in path.routes() {
+      stores = cover(route, field.cells)
+      if stores.size == 1 { return stores }
+    }
+  }
+
+  plan(path, field.cells, direction)
+}
+
+// Whether one access by some of these routes holds all of the cells.
+pub spec fn fit_one_access(cells: Cells, routes: [Route]) -> Bool {
+  any route in routes { are_together(cells, route) }
+}
+
+pub spec fn are_together(cells: Cells, route: Route) -> Bool {
+  every cell in cells { route.locate(cell).address == route.locate(cells[0]).address }
+}
+
+// Returns accesses that carry the cells, in order of address. A read takes as few as it can. A
+// write touches as few other bytes as it can, and then takes as few as that allows.
 pub fn plan(
   path: Wiring,
   cells: Cells,
@@ -30,14 +61,18 @@ pub fn plan(
   claim every access in result { path.allows(access.width) }
   claim every access in result { is_wired_to(access, path, cells) }
   claim carry_all(result, cells.size)
+  claim if direction is :reading and fit_one_access(cells, path.routes()) { result.size == 1 }
 
   // Each access lies wholly inside one access of each wider width. So the best recipe for the bytes
   // in a wide access is either that access, or the best one that was found without it.
   routes = path.routes()
   var chosen = cover(routes[0], cells)
-  for route in routes[1..] {
+  for at, route in routes[1..] {
     invariant every access in chosen { is_wired_to(access, path, cells) }
     invariant carry_all(chosen, cells.size)
+    invariant if direction is :reading and fit_one_access(cells, routes[..at + 1]) {
+      chosen.size == 1
+    }
 
     for wide in cover(route, cells) { widen_if_better(edit chosen, wide, direction, tie_break) }
   }
@@ -47,22 +82,19 @@ pub fn plan(
 }
 
 // A recipe only uses widths that its processor has, and that every one of its bridges has.
-pub proof fn widths_are_carried(processor: Processor, cells: Cells, direction: Direction) {
-  require are_distinct(cells)
-
+pub proof fn widths_are_carried(processor: Processor, field: PlacedField, direction: Direction) {
   claim if processor.path() returns path {
-    every access in plan(path, cells, direction) { processor.carries(access.width) }
+    every access in for_field(path, field, direction) { processor.carries(access.width) }
   }
 }
 
 // Whoever writes a field and whoever reads it, each byte that's loaded comes from the very cell
 // where that byte was stored, and no other byte of the value was stored there.
-pub proof fn reads_back(writer: Wiring, reader: Wiring, cells: Cells) {
+pub proof fn reads_back(writer: Wiring, reader: Wiring, field: PlacedField) {
   require Width.all.any(width => writer.allows(width)), Width.all.any(width => reader.allows(width))
-  require are_distinct(cells)
 
-  claim every store in plan(writer, cells, :writing) {
-    every load in plan(reader, cells, :reading) { meet(store, writer, load, reader) }
+  claim every store in for_field(writer, field, :writing) {
+    every load in for_field(reader, field, :reading) { meet(store, writer, load, reader) }
   }
 }
 
@@ -95,6 +127,11 @@ fn widen_if_better(
   claim every access in chosen { access == wide or (old chosen).has(access) }
   claim every size in 0..=8 {
     if carry_all(old chosen, size) { carry_all(chosen, size) }
+  }
+
+  claim if direction is :reading and (old chosen).size >= 1 {
+    1 <= chosen.size <= (old chosen).size
+      and if every narrow in old chosen { wide.includes(narrow) } { chosen.size == 1 }
   }
 
   replaced = chosen.filter(narrow => wide.includes(narrow))
@@ -132,11 +169,16 @@ fn cover(route: Route, cells: Cells) -> List<Access> {
   proved require are_distinct(cells)
 
   claim result.size <= cells.size
+  claim if are_together(cells, route) { result.size == 1 }
   claim every access in result { is_wired_by(access, route, cells) }
   claim carry_all(result, cells.size)
 
   var accesses = List<Access>()
   for byte in 0..cells.size {
+    invariant if byte > 0 and are_together(cells, route) {
+      accesses.size == 1 and every each in 0..cells.size { accesses[0].places[each] is not none }
+    }
+
     if not accesses.any(access => access.places[byte] is not none) {
       accesses.push(access_to(route, cells, byte))
     }

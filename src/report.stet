@@ -89,11 +89,11 @@ pub fn recipes(field: PlacedField, viewers: [Viewer], memory: Memory) -> Text {
   name_width = longest_name(viewers)
   for viewer in viewers {
     name = viewer.name.pad_end(name_width)
-    for index, access in recipe.plan(viewer.path, field.cells, :reading) {
+    for index, access in recipe.for_field(viewer.path, field, :reading) {
       text.add("  {name}  read   {load_statement(access, is_first: index == 0)}\n")
     }
 
-    for access in recipe.plan(viewer.path, field.cells, :writing) {
+    for access in recipe.for_field(viewer.path, field, :writing) {
       comment = warning(access.spare_cells(viewer.path), memory)
       text.add("  {name}  write  {store_statement(access)}{comment}\n")
     }

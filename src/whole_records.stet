@@ -137,7 +137,7 @@ pub proof fn reads_each_field(
 ) {
   require position < fields.size
 
-  spec alone = ram.after_loads(reader.path, plan(reader.path, fields[position].cells, :reading))
+  spec alone = ram.after_loads(reader.path, for_field(reader.path, fields[position], :reading))
   claim if transfer.plan(reader.path, fields, span, :reading) returns loads {
     ram.gathered([], reader.path, loads, position) == alone
   }
@@ -166,7 +166,7 @@ pub proof fn record_reads_back(
   spec wanted = low_bytes(values[position], cells.size)
   claim if transfer.plan(writer.path, fields, span, :writing) returns stores
       and transfer.plan(reader.path, fields, span, :reading) returns loads
-      and plan(reader.path, cells, :reading) returns own_loads {
+      and for_field(reader.path, fields[position], :reading) returns own_loads {
     after = ram.after_transfers(writer.path, stores, values)
     after.gathered([], reader.path, loads, position) == wanted
       and after.after_loads(reader.path, own_loads) == wanted
@@ -178,7 +178,10 @@ pub proof fn record_reads_back(
     reads_its_field(after, reader, fields[position])
     reads_each_field(after, reader, fields, span, position)
     bytes_of_low(values[position], cells.size)
-    same_bytes_are_equal(after.after_loads(reader.path, plan(reader.path, cells, :reading)), wanted)
+    same_bytes_are_equal(
+      after.after_loads(reader.path, for_field(reader.path, fields[position], :reading)),
+      wanted,
+    )
   }
 }
 
@@ -187,8 +190,15 @@ pub proof fn record_reads_back(
 pub proof fn last_is_never_torn(viewer: Viewer, fields: [PlacedField], span: Span?, last: Size) {
   require last < fields.size, fields[last].is_last
 
-  claim if transfer.check_last(viewer.name, viewer.path, fields, span) returns _ {
-    every direction: Direction { plan(viewer.path, fields[last].cells, direction).size == 1 }
+  claim if transfer.check_last(viewer.name, viewer.path, fields, span) returns _
+      and transfer.plan(viewer.path, fields, span, :reading) returns _ {
+    for_field(viewer.path, fields[last], :writing).size == 1
+      and for_field(viewer.path, fields[last], :reading).size == 1
+  }
+
+  if transfer.check_last(viewer.name, viewer.path, fields, span) returns _
+      and transfer.plan(viewer.path, fields, span, :reading) returns loads {
+    last_fits_one_access(viewer.path, loads, fields, last)
   }
 }
 

@@ -336,6 +336,42 @@ proof fn counts_both(transfers: [Transfer], fields: [PlacedField], a: Int, b: In
   }
 }
 
+// If only one transfer has the last field, then that one access holds all of it.
+proof fn last_fits_one_access(path: Wiring, loads: [Transfer], fields: [PlacedField], last: Size) {
+  require last < fields.size, fields[last].is_last
+  require every load in loads { load.is_wired_to(path, fields) }
+  require every byte in 0..fields[last].cells.size { any_carries(loads, last, byte) }
+  require loads.count(each => each.has_last(fields)) <= 1
+
+  claim recipe.fit_one_access(fields[last].cells, path.routes())
+
+  cells = fields[last].cells
+  prove any_carries(loads, last, 0)
+  if loads.find_where(load => load.carries(last, 0)) is some(at)
+      and path.route(loads[at].width()) is some(route) {
+    prove every other in 0..loads.size { other == at or not loads[other].has_last(fields) } by {
+      if other != at { counts_both(loads, fields, min(at, other), max(at, other)) }
+    }
+
+    prove every byte in 0..cells.size { loads[at].carries(last, byte) }
+    prove every byte in 0..cells.size {
+      route.locate(cells[byte]).address == loads[at].address()
+    } by {
+      if loads[at].pieces.first_where(
+        piece => piece.field == last and piece.access.places[byte] is not none
+      ) is some(piece) and piece.access.places[byte] is some(place) {
+        wiring.spots_stay_apart(route, route.locate(cells[byte]), Spot {
+          address: loads[at].address(),
+          place,
+        })
+      }
+    }
+
+    prove recipe.are_together(cells, route)
+    prove path.routes().has(route)
+  }
+}
+
 // Only the first load has the last field, and it comes after stores that don't.
 proof fn early_read_sees_no_change(
   ram: Ram,
