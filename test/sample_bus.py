@@ -8,9 +8,25 @@ import subprocess
 import sys
 import textwrap
 
-from hardware import lanes, save
+from hardware import WIDTHS, lanes, save
 
 PROJECT = pathlib.Path(__file__).resolve().parent.parent
+WARNINGS = ["-std=c99", "-pedantic", "-Wall", "-Wextra", "-Wconversion", "-Wnull-dereference",
+            "-Werror"]
+
+# A program here can't have memory at 0, so the accesses are run on a buffer, wherever that is.
+ROUND_TRIP = """
+#include <stdlib.h>
+#include <string.h>
+#include "bus.h"
+
+int main(void) {
+  uintN_t *memory = calloc(3, sizeof *memory), value = (uintN_t)0x0123456789abcdef;
+  uintN_t expected[3] = {0, value, 0};
+  storeN((uintptr_t)(memory + 1), value);
+  return memcmp(memory, expected, sizeof expected) || loadN((uintptr_t)(memory + 1)) != value;
+}
+"""
 
 
 def check_compiles(unit, processor, code, level="-O2"):
@@ -19,7 +35,7 @@ def check_compiles(unit, processor, code, level="-O2"):
     assert result.returncode == 0, result.stderr
     save("unit.h", [result.stdout])
     save("firmware.c", ['#include "bus.h"', '#include "unit.h"', *code])
-    subprocess.run(["cc", level, "-Wall", "-Werror", "-S", "firmware.c"], check=True)
+    subprocess.run(["cc", level, *WARNINGS, "-S", "firmware.c"], check=True)
     assembly = pathlib.Path("firmware.s").read_text()
     assert not re.search(r"^\s+(ud2|brk|udf|ebreak|trap)\b", assembly, re.M), assembly
 
@@ -36,3 +52,20 @@ check_compiles(PROJECT / "examples/dashboard.unit", "engine",
 
 save("unit", ["processor p little widths 32", "record a at 0 little", "u32 x at 0", "u32 y at 4"])
 check_compiles("unit", "p", ["void put(const struct a *a) { a_write(a); }"])
+
+# Every kind of function, at every width, from the first address to the last.
+for width in WIDTHS:
+    lines, code = [f"processor p little widths {width}"], []
+    for index, base in enumerate([0, 0x100, 0xfc0, 0x2000, 2**31, 2**32, 2**64 - 128]):
+        lines += [f"record r{index} at {base} little size 128", "u32 x at 0", "u24 y at 5"]
+        code += [re.sub(r"\bR", f"r{index}", line) for line in [
+            "void R_take(struct R *r) { R_read(r); }",
+            "void R_put(const struct R *r) { R_write(r); }",
+            "void R_copy(void) { R_set_x(R_get_y()); R_set_y(R_get_x()); }"]]
+    save("unit", lines)
+    for level in ["-O0", "-Os", "-O2", "-O3"]:
+        check_compiles("unit", "p", code, level)
+
+    save("round_trip.c", [ROUND_TRIP.replace("N", str(width))])
+    subprocess.run(["cc", "-O2", "round_trip.c", "-o", "round_trip"], check=True)
+    subprocess.run(["./round_trip"], check=True)
