@@ -157,13 +157,25 @@ They may be functions or macros, and a load may return `uint64_t` or its own wid
 Here both processors can use this bus.h:
 
     #include <stdint.h>
-    #define AT(type, address) (*(volatile type *)(uintptr_t)(address))
+
+    // Hides the address from the optimizer, which could take a low one for a null pointer.
+    static inline volatile void *bus_pointer(uintptr_t address) {
+      volatile uintptr_t hidden = address;
+      return (volatile void *)hidden;
+    }
+
+    #define AT(type, address) (*(volatile type *)bus_pointer((uintptr_t)(address)))
     #define load8(address) AT(uint8_t, address)
     #define load16(address) AT(uint16_t, address)
     #define load32(address) AT(uint32_t, address)
+    #define load64(address) AT(uint64_t, address)
     #define store8(address, value) (AT(uint8_t, address) = (value))
     #define store16(address, value) (AT(uint16_t, address) = (value))
     #define store32(address, value) (AT(uint32_t, address) = (value))
+    #define store64(address, value) (AT(uint64_t, address) = (value))
+
+It works at low addresses too, including 0. If you cast an address straight to a pointer, GCC may
+warn of an access below 0x1000, and turn one at 0 into a trap.
 
 In engine.c:
 
@@ -276,7 +288,8 @@ before the text is printed.
 - Only tested: everything about the header's text. If there's a C compiler, the headers of random
   units are compiled as C99 to C2x with warnings as errors, and run on the model of the hardware,
   with each access compared to `transfers` and `recipes`. C's keywords, the compiler's macros and
-  the header's own words are each tried as a name.
+  the header's own words are each tried as a name. The sample bus.h is compiled with headers for
+  addresses from 0 up, and has to give no warning and no trap. It isn't run at those addresses.
 
 **Paths and widths.**
 - Checked each time that a step's permutation is made: it loses or doubles no byte. It's proved that
