@@ -220,6 +220,38 @@ test "identify says how to tell the matches apart" with scenarios {
   })
 }
 
+test "identify suggests a load that every listed wiring allows, if one would help" with scenarios {
+  bridges = """
+    bridge narrow
+      32: straight
+    bridge wide
+      8 32: straight
+    bridge twisted
+      8: xor 1
+      32: straight
+    bridge odd
+      32: xor 4
+    """
+  loads = "memory 0x200 a0 a1 a2 a3 a0 a1 a2 a3 a8 a9 aa ab ac ad ae af\nload32 0x200 = 0xa3a2a1a0"
+  load32 = "to rule some out, capture a load32 at offset 0 of 16 different bytes"
+  load8 = load32.replace("load32", "load8")
+  with_tool(() => {
+    for (candidates, advice) in [
+      ("narrow|wide|odd", load32),
+      ("wide|twisted|odd", load32),
+      // No load that they all allow tells these apart, so the advice is their first difference.
+      ("narrow|wide", "only some of these allow 8-bit accesses"),
+      ("wide|twisted|narrow", load8),
+    ] {
+      unit = "{bridges}\nprocessor radio little widths 8 32 via {candidates}"
+      expect identify_radio(unit, loads) == CommandResult {
+        stdout: candidates.split('|').map(name => "radio via {name}\n").join(""),
+        stderr: "lanes: {advice}\n",
+      }
+    }
+  })
+}
+
 const near_or_far = """
   bridge near
     8: xor 1
