@@ -3,7 +3,8 @@
 import itertools
 import random
 
-from hardware import Path, bridge_lines, lanes, processor_line, random_bridge, random_widths, save
+from hardware import (WIDTHS, Path, bridge_lines, lanes, processor_line, random_bridge,
+                      random_widths, save)
 
 
 def random_loads(rng, path):
@@ -29,7 +30,26 @@ def explains(path, loads):
                for memory, width, address, value in loads)
 
 
-match_counts = set()
+def first_difference(paths):
+    """Returns what to say of the first path that isn't like the first of all."""
+    for path in paths[1:]:
+        for width in WIDTHS:
+            if (width in path.widths) != (width in paths[0].widths):
+                return f"only some of these allow {width}-bit accesses"
+            if loads := telling_loads([paths[0], path], [width]):
+                return loads[0]
+    return "these wirings all move bytes alike, so no capture can tell them apart"
+
+
+def telling_loads(paths, widths):
+    """Returns the advice for each load that all the paths allow, and that would rule some out."""
+    return [f"to rule some out, capture a load{width} at offset {offset} of 16 different bytes"
+            for width in widths if all(width in path.widths for path in paths)
+            for offset in range(0, 16, width // 8)
+            if len({path.load(range(16), width, offset) for path in paths}) > 1]
+
+
+match_counts, dead_ends = set(), 0
 for seed in range(500):
     rng = random.Random(seed)
     bridges = {f"b{index}": random_bridge(rng) for index in range(5)}
@@ -53,4 +73,13 @@ for seed in range(500):
     assert result.returncode == (0 if matches else 1), context
     match_counts.add(len(matches))
 
+    if len(matches) > 1:
+        listed = [paths[names] for names in matches]
+        first, helpful = first_difference(listed), telling_loads(listed, WIDTHS)
+        is_dead_end = bool(helpful) and first not in helpful
+        dead_ends += is_dead_end
+        expected = helpful if is_dead_end else [first]
+        assert result.stderr in [f"lanes: {advice}\n" for advice in expected], context
+
 assert {0, 1, 2, 10} <= match_counts, "the captures should match none, one and many"
+assert dead_ends >= 10, "the first difference should often be one that a board may not show"
