@@ -24,6 +24,7 @@
 11. Every header that's printed compiles without warnings, as C99 and as each later C.
 12. After a whole write by any processor, the record's padding is all zero.
 13. In any header, a `last` field is set by one store and got by one load.
+14. If a load that every listed wiring allows would rule some out, `identify` suggests one that does.
 
 ## Other rules that a user would notice
 - The low address bits are bits 0 to 3, so a byte never leaves its aligned 16-byte line. A bridge
@@ -69,3 +70,5 @@
   is refused. A candidate that lacks the width of some load is ruled out.
 - `identify` lists wirings in the order of the description's candidates, the last stage changing
   fastest. If the processor has no bridges and the capture fits, it prints the name alone.
+- `identify`'s advice is the narrowest difference between the first wiring and the next that's
+  unlike it. If rule 14 needs another, it's a load of the narrowest width that would do.

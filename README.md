@@ -251,7 +251,9 @@ whole aligned 16 bytes around it in the `memory` lines above it.
     radio via munge mirror
     lanes: these wirings all move bytes alike, so no capture can tell them apart
 
-The last line is on standard error. If the wirings do differ, it says how to tell some of them apart.
+The last line is on standard error. If the wirings do differ, it says how to tell some of them
+apart. It suggests a load of a width that they all allow, if any would rule some out. Otherwise it
+can only name a width or a load that your board may not have.
 
 ## What's proved, and what's tested
 
@@ -315,10 +317,11 @@ before the text is printed.
 **Identifying.**
 - Proved: the search finds every choice of candidates under which each load would return its
   captured value. It finds each once, in order, and finds no other.
-- Proved: two wirings are only called alike if they are, and the width or load that's named does
-  tell them apart.
+- Proved: the matches are only called alike if they all are, and the width or load that's named does
+  tell some apart. If a load that they all allow would rule some out, such a load is suggested.
 - Only tested: that the search ends, that each load is paired with the memory above it, that each
-  match is printed by its bridges' names, and which of the matches are compared.
+  match is printed by its bridges' names and counted in the advice, and which advice is chosen when
+  several would do.
 
 **The fewest accesses** is only tested, against the best of all the aligned accesses that a path
 allows. That's done for every size of field at every offset with every set of widths, for scattered

@@ -39,7 +39,7 @@ pub fn Permutation.of(forward: [Lane; line_size]) -> Permutation? {
 }
 
 // Returns the permutation that moves each byte by this one, and then by `next`.
-pub fn Permutation.then(self, next: Permutation) -> Permutation {
+pub inline fn Permutation.then(self, next: Permutation) -> Permutation {
   claim every lane in 0..line_size { result.forward[lane] == next.forward[@forward[lane]] }
 
   Permutation {

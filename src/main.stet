@@ -5,6 +5,7 @@ import system
 import ./ambiguity
 import ./c_names
 import ./capture { Capture }
+import ./composer { Composer }
 import ./description { Description }
 import ./header
 import ./memory { Memory, PlacedField }
@@ -115,13 +116,13 @@ fn FieldOptions.records_in(self, memory: Memory) -> List<[PlacedField]> {
 
 fn identify(captured: Capture) -> u8 {
   processor = captured.processor
-  var matches = ambiguity.Matches.new()
+  var matches = ambiguity.Matches.new(), paths = Composer.of(processor)
   io.with_stdout(add => search.each_match(processor, captured.evidence, choices => {
-    matches.add(() => processor.path_with(choices))
+    matches.add(paths.path_with(choices))
     add(report.choice(processor, choices))
   }))
 
-  match matches.verdict {
+  match matches.verdict() {
     :no_match => say(1, "none of the candidates explains the capture")
     :one_match => 0
     :all_alike => say(0, "these wirings all move bytes alike, so no capture can tell them apart")

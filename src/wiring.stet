@@ -42,8 +42,9 @@ pub fn Wiring.allows(self, width: Width) -> Bool { @at(width) is not none }
 // The lane where a byte comes out, or none if the width isn't allowed.
 pub spec fn Wiring.exit(self, width: Width, lane: Lane) -> Lane? { (try @at(width)).forward[lane] }
 
-// Returns the wiring of this stage followed by `next`, which is nearer to memory.
-pub fn Wiring.then(self, next: Wiring) -> Wiring {
+// Returns the wiring of this stage followed by `next`, which is nearer to memory. It's
+// vectorized because `identify` calls it for every match.
+pub simd fn Wiring.then(self, next: Wiring) -> Wiring {
   claim every width: Width {
     result.allows(width) == (@allows(width) and next.allows(width))
   }
@@ -56,13 +57,13 @@ pub fn Wiring.then(self, next: Wiring) -> Wiring {
 
   var joined = Wiring.new()
   for index in 0..4 {
-    joined.by_width[index] = join(@by_width[index], next.by_width[index])
+    if @by_width[index] is some(near) and next.by_width[index] is some(far) {
+      joined.by_width[index] = near.then(far)
+    }
   }
 
   joined
 }
-
-fn join(near: Permutation?, far: Permutation?) -> Permutation? { (try near).then(try far) }
 
 // A path at one of its widths.
 pub data Route { width: Width, lanes: Permutation }
