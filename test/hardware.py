@@ -3,9 +3,13 @@
 It follows one access at a time through the bridges, and composes no permutations.
 """
 import os
+import re
 import subprocess
 
 WIDTHS = [8, 16, 32, 64]
+
+WARNINGS = ["-pedantic", "-Wall", "-Wextra", "-Wconversion", "-Wshadow", "-Wstrict-prototypes",
+            "-Wmissing-prototypes", "-Wundef", "-Werror"]
 
 
 def lanes(*arguments):
@@ -209,3 +213,13 @@ def sections(command, *options):
         else:
             body = found[line.split(":")[0]] = []
     return found
+
+
+def shown_accesses(lines, name, direction):
+    """Lists the accesses in what transfers or recipes printed, with a load before each merge."""
+    accesses = []
+    for line in lines:
+        if line.split()[:2] == [name, direction]:
+            access = re.search(r"(load|store)\d+\(\w+", line).group()
+            accesses += [access.replace("store", "load")] * ("not atomic" in line) + [access]
+    return accesses

@@ -9,10 +9,7 @@ import subprocess
 import sys
 from ctypes import c_int, c_uint64
 
-from hardware import lanes, padding_of, random_records, save, sections
-
-WARNINGS = ["-pedantic", "-Wall", "-Wextra", "-Wconversion", "-Wshadow", "-Wstrict-prototypes",
-            "-Wmissing-prototypes", "-Wundef", "-Werror"]
+from hardware import WARNINGS, lanes, padding_of, random_records, save, sections, shown_accesses
 
 BUS = """
 #include <stdint.h>
@@ -107,16 +104,6 @@ class Unit:
         values = (c_uint64 * count)(*[self.rng.getrandbits(64) for _ in range(count)])
         getattr(self.library, f"{name}_{function}")(values)
         return list(values)
-
-
-def shown_accesses(lines, name, direction):
-    """Lists the accesses in what transfers or recipes printed, with a load before each merge."""
-    accesses = []
-    for line in lines:
-        if line.split()[:2] == [name, direction]:
-            access = re.search(r"(load|store)\d+\(\w+", line).group()
-            accesses += [access.replace("store", "load")] * ("not atomic" in line) + [access]
-    return accesses
 
 
 def values_in(memory, fields):
