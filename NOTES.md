@@ -62,6 +62,8 @@
   refuses what C keeps for the compiler: a name that begins with `__`, or with `_` and a capital.
 - `header` accepts a name that only the firmware's own macros or other headers would break, such as
   `errno` or `load32`.
+- A header makes a loop of 8 or more stores of padding alone, if they have one width, consecutive
+  addresses and no merge. A loop never crosses a multiple of 0x10000.
 - A getter returns its member's type, and a setter takes a `uint64_t`, like a recipe's `v`.
 - A file that includes two different versions of one record, such as those of two processors, fails
   to compile. It never silently gets the first.

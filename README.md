@@ -229,6 +229,10 @@ A store that carries only padding lists `(padding)` alone. Layouts, recipes, get
 structs and whole reads are the same with or without a size, and a `not atomic` comment calls
 padding `unnamed bytes`.
 
+A header zeroes a long run of padding in a loop, so its code doesn't grow with the run. It still
+makes each store that `transfers` lists, in the same order. So `storeN` has to accept an address
+that isn't a constant.
+
 `transfers` and `header` refuse to show a record that has another record's field in its padding,
 since a whole write would zero that field.
 
@@ -289,8 +293,9 @@ before the text is printed.
   the other accesses, and what `transfers` prints, including which stores are marked `not atomic`.
 - Only tested: everything about the header's text. If there's a C compiler, the headers of random
   units are compiled as C99 to C2x with warnings as errors, and run on the model of the hardware,
-  with each access compared to `transfers` and `recipes`. C's keywords, the compiler's macros and
-  the header's own words are each tried as a name. The sample bus.h is compiled with headers for
+  with each access compared to `transfers` and `recipes`. So are whole writes of up to 65,536 bytes,
+  which have to compile to under 1 KB for one field. C's keywords, the compiler's macros and the
+  header's own words are each tried as a name. The sample bus.h is compiled with headers for
   addresses from 0 up, and has to give no warning and no trap. It isn't run at those addresses.
 
 **Paths and widths.**

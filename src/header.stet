@@ -125,29 +125,86 @@ fn loads(transfers: [Transfer], fields: [PlacedField], target: fn(PlacedField) -
   text
 }
 
+// A shorter run of padding has a statement for each store.
+const min_stores_in_loop = 8
+
 // Returns the statements that make the stores. `source` gives a field's value as a uint64_t.
-// Padding is neither kept nor filled, so it's stored as zero.
 fn stores(transfers: [Transfer], viewer: Viewer, memory: Memory, source: fn(Size) -> Text) -> Text {
-  var text = ""
-  for each in transfers {
-    spare = each.spare_bytes()
-    if spare != 0 {
-      text.add("{load(each)}  lanes_bits &= {hex(shuffle.mask_of(spare))};\n")
-    } else if each.pieces.is_empty() {
-      text.add("  lanes_bits = 0;\n")
+  var text = "", at = 0
+  while at < transfers.size {
+    count = padding_run(transfers[at..])
+    if count >= min_stores_in_loop {
+      text.add(padding_loop(transfers[at], count))
+      at += count
+    } else {
+      text.add(store(transfers[at], viewer, memory, source))
+      at += 1
     }
-
-    for index, piece in each.pieces {
-      assign = if spare == 0 and index == 0 { "=" } else { "|=" }
-      text.add("  lanes_bits {assign} {expression(piece, :writing, source(piece.field))};\n")
-    }
-
-    arguments = "{hex(each.address())}, ({type_for(each.width().bytes)})lanes_bits"
-    comment = report.warning(each.spare_cells(viewer.path), memory)
-    text.add("  store{each.width().bits()}({arguments});{comment}\n")
   }
 
   text
+}
+
+// Padding is neither kept nor filled, so it's stored as zero.
+fn store(access: Transfer, viewer: Viewer, memory: Memory, source: fn(Size) -> Text) -> Text {
+  var text = ""
+  spare = access.spare_bytes()
+  if spare != 0 {
+    text.add("{load(access)}  lanes_bits &= {hex(shuffle.mask_of(spare))};\n")
+  } else if access.pieces.is_empty() {
+    text.add("  lanes_bits = 0;\n")
+  }
+
+  for index, piece in access.pieces {
+    assign = if spare == 0 and index == 0 { "=" } else { "|=" }
+    text.add("  lanes_bits {assign} {expression(piece, :writing, source(piece.field))};\n")
+  }
+
+  comment = report.warning(access.spare_cells(viewer.path), memory)
+  text + "  {store_call(access.width(), hex(access.address()))};{comment}\n"
+}
+
+// A loop adds an offset to a constant, and a small processor may do that in as few as 16 bits. So
+// each loop stays within one aligned block of this size, where the sum can't overflow.
+const loop_block_size = 0x10000
+
+// Counts the stores at the start that one loop can make.
+fn padding_run(transfers: [Transfer]) -> Size {
+  claim result <= transfers.size
+  claim every index, each in transfers[..result] {
+    each.pieces.is_empty()
+      and each.spare_bytes() == 0
+      and each.width() == transfers[0].width()
+      and each.address() == transfers[0].address() + index * each.width().bytes
+  }
+
+  first = transfers.first() else return 0
+  for index, each in transfers {
+    is_next = each.width() == first.width()
+      and each.address() / loop_block_size == first.address() / loop_block_size
+      and i128(each.address()) - first.address() == index * first.width().bytes
+    if not (is_next and each.pieces.is_empty() and each.spare_bytes() == 0) { return index }
+  }
+
+  transfers.size
+}
+
+// The offset is narrow and is cast to a uintptr_t. So, as with a constant, the firmware gets no
+// warning if it casts the address to a pointer, or passes it to a narrower parameter that it fits.
+fn padding_loop(first: Transfer, count: Size) -> Text {
+  step = first.width().bytes
+  length = hex(u64(count * step))
+  """
+      lanes_bits = 0;
+      for (unsigned lanes_offset = 0; lanes_offset < {length}; lanes_offset += {step}) \{
+        {store_call(first.width(), "({hex(first.address())} + (uintptr_t)lanes_offset)")};
+      }
+
+    """
+}
+
+fn store_call(width: Width, address: Str) -> Text {
+  "store{width.bits()}({address}, ({type_for(width.bytes)})lanes_bits)"
 }
 
 fn load(access: Transfer) -> Text {

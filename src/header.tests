@@ -101,6 +101,25 @@ test "a whole write zeroes the padding, and nothing else in the header changes" 
   ]
 }
 
+test "a long run of padding is zeroed by a loop, which may end at the last address" {
+  code = code_for("""
+    processor p little widths 8 32
+    record r at 0xffffffffffffffd3 little size 45
+      u8 ready at 0 last
+    """)
+  expect code.contains("""
+    static inline void r_write(const struct r *lanes_record) \{
+      uint64_t lanes_bits;
+      lanes_bits = 0;
+      for (unsigned lanes_offset = 0; lanes_offset < 0x2c; lanes_offset += 4) \{
+        store32((0xffffffffffffffd4 + (uintptr_t)lanes_offset), (uint32_t)lanes_bits);
+      }
+      lanes_bits = (uint64_t)lanes_record->ready;
+      store8(0xffffffffffffffd3, (uint8_t)lanes_bits);
+    }
+    """)
+}
+
 test "a member has the smallest type that holds its field" {
   (bits, held_in) =
     each((8, 8), (16, 16), (24, 32), (32, 32), (40, 64), (48, 64), (56, 64), (64, 64))

@@ -106,6 +106,16 @@ class Unit:
         return list(values)
 
 
+def unrolled(header):
+    """Returns a header's text with a line for each store that a loop makes."""
+    def stores(loop):
+        length, step, store, start = loop.groups()
+        return "".join(f"{store}({int(start, 16) + offset:#x})\n"
+                       for offset in range(0, int(length, 16), int(step)))
+
+    return re.sub(r"for .* < (\w+);.* \+= (\d)\) {\n +(store\d+)\(\((\w+) .*;\n", stores, header)
+
+
 def values_in(memory, fields):
     return [int.from_bytes(bytes(memory[cell] for cell in cells), "little")
             for cells in fields.values()]
@@ -175,7 +185,8 @@ def check_unit(rng, seed, paths, records, lasts, spans):
 
             # The header's stores have the same comments as the ones that are shown, in order.
             stores = r"(store\d+\(0x\w+).*?( +//.*)?\n"
-            assert re.findall(stores, lanes("header", "unit", name, f"-r{record}").stdout) \
+            header = unrolled(lanes("header", "unit", name, f"-r{record}").stdout)
+            assert re.findall(stores, header) \
                 == re.findall(stores, "\n".join(shown) + "\n"), (name, record)
 
             for reader in paths:

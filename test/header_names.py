@@ -57,7 +57,8 @@ if not shutil.which("cc"):
 
 first = header([]).stdout
 save("first.h", [first])
-names = {*KEYWORDS, *HARMLESS, "asm", *re.findall(r"\w+", first)}
+padded = header(["record padded at 0x20000 big size 64", "u8 x at 0"]).stdout
+names = {*KEYWORDS, *HARMLESS, "asm", *re.findall(r"\w+", first + padded)}
 for standard in STANDARDS:
     names |= macros(standard)
 
@@ -67,7 +68,7 @@ fields = [name for name in sorted(names) if is_accepted([f"u8 {name} at 8"], 4)]
 assert set(HARMLESS) <= set(records) & set(fields)
 assert not set(KEYWORDS) & {*records, *fields}
 
-lines = ["record all at 0x10 little"]
+lines = ["record all at 0x10 little size 4096"]
 lines += [f"u24 {name} at {3 * at}" for at, name in enumerate(fields)]
 for at, name in enumerate(records):
     lines += [f"record {name} at {0x10000 + at} big", "u8 y at 0"]

@@ -68,7 +68,7 @@ for record in range(10):
 save("unit", lines)
 shown = timed("transfers of 10 records of 65,536 bytes", "transfers", "unit")
 assert shown.count("(padding)") == 10 * 65535 and shown.endswith(" z\n")
-assert timed("their header", "header", "unit", "p").count("lanes_bits = 0;") == 10 * 65535
+assert timed("their header", "header", "unit", "p").count("lanes_offset < 0xfff6;") == 10
 
 check_identify("30,000 loads", bridges, [names] * 2, names[:2], 1000)
 check_identify("100 million unrelated wirings", bridges, [names] * 8, rng.choices(names, k=8), 1)

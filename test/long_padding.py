@@ -63,6 +63,14 @@ for width in [32, 8]:
         size = code_size("p")
         assert size < 1000, f"{size} bytes with {width}-bit stores at {base:#x}"
 
+# A loop's address has to suit the firmware wherever a constant would.
+save("unit", ["processor p big widths 32", "record a at 0x10000 big size 4096", "u32 x at 0"])
+for store in ["void store32(uint32_t address, uint32_t value);",
+              "#define store32(address, value) (*(volatile uint32_t *)address = value)"]:
+    save("write.c", ["#include <stdint.h>", "uint32_t load32(uint32_t address);", store,
+                     lanes("header", "unit", "p").stdout])
+    subprocess.run(["cc", *WARNINGS, "-c", "write.c"], check=True)
+
 # Spans of any length behind any bridges, across the addresses where C's constants change type.
 for seed in range(120):
     rng = random.Random(seed)
