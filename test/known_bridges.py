@@ -92,8 +92,26 @@ def check_time(label, seconds, without):
 
 
 save("capture", [CAPTURE])
-_, without = identify([UNCERTAIN] * 8)
+plain, without = identify([UNCERTAIN] * 8)
 result, seconds = identify([UNCERTAIN] * 8 + ["mirror", "turned", "plain", "crossed"])
-assert result.stdout == "".join(f"p via {match} mirror turned plain crossed\n" for match in MATCHES)
+assert result.stdout.splitlines() == [
+    f"p via {match} mirror turned plain crossed" for match in MATCHES]
 assert result.returncode == 0 and "alike" in result.stderr, result.stderr
 check_time("four known bridges at the end", seconds, without)
+
+# These cancel out, so they leave the same matches and advice wherever they're put.
+KNOWN = ["mirror", "crossed", "crossed", "mirror"] * 3
+
+
+def with_known(stages, gaps):
+    return [name for gap in range(len(stages) + 1)
+            for name in KNOWN * (gap in gaps) + stages[gap:gap + 1]]
+
+
+assert plain.stdout
+for gaps in [[0], [4], [7], [8], range(9)]:
+    result, seconds = identify(with_known([UNCERTAIN] * 8, gaps))
+    assert [line.split()[2:] for line in result.stdout.splitlines()] == [
+        with_known(line.split()[2:], gaps) for line in plain.stdout.splitlines()]
+    assert result.stderr == plain.stderr
+    check_time(f"known bridges after {list(gaps)} uncertain ones", seconds, without)
