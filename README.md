@@ -321,12 +321,13 @@ before the text is printed.
 
 **Identifying.**
 - Proved: the search finds every choice of candidates under which each load would return its
-  captured value. It finds each once, in order, and finds no other.
+  captured value. It finds each once, in order, and finds no other. It first merges the known
+  bridges into the stages before them, and that changes neither the matches nor their order.
 - Proved: the matches are only called alike if they all are, and the width or load that's named does
   tell some apart. If a load that they all allow would rule some out, such a load is suggested.
 - Only tested: that the search ends, that each load is paired with the memory above it, that each
   match is printed by its bridges' names and counted in the advice, and which advice is chosen when
-  several would do.
+  several would do. So is that the command passes each of these proved steps' results to the next.
 
 **The fewest accesses** is only tested, against the best of all the aligned accesses that a path
 allows. That's done for every size of field at every offset with every set of widths, for scattered
@@ -351,8 +352,9 @@ The tests need python3.
 The recipes of 20,000 fields for 8 processors take under 2 seconds, and their transfers or a header
 under 1.
 
-`identify` tries about 100 million wirings a second. With bridges that only reverse, swap and xor,
-it skips the choices that repeat a dead end, so it can rule out dozens of uncertain stages in
-seconds. Remembering those takes up to about 5 MB for each stage, and it still has to print every
-match. With `order` or `swap-address-bits` it may have to try every combination. It's meant for up
-to about a billion of those. More can take very long, with no sign of progress.
+Known bridges add almost nothing to `identify`'s time, wherever they are on the path. With bridges
+that only reverse, swap and xor, it skips the choices that repeat a dead end, so it can rule out
+dozens of uncertain stages in seconds. Remembering those takes up to about 5 MB for each stage, and
+it still has to print every match. With `order` or `swap-address-bits` it may have to try every
+combination. It's meant for up to about a billion of those. More can take very long, with no sign of
+progress.

@@ -11,6 +11,7 @@ import ./header
 import ./memory { Memory, PlacedField }
 import ./report { Viewer }
 import ./search
+import ./short_path { ShortPath }
 import ./syntax
 import ./transfer
 
@@ -115,11 +116,11 @@ fn FieldOptions.records_in(self, memory: Memory) -> List<[PlacedField]> {
 }
 
 fn identify(captured: Capture) -> u8 {
-  processor = captured.processor
-  var matches = ambiguity.Matches.new(), paths = Composer.of(processor)
-  io.with_stdout(add => search.each_match(processor, captured.evidence, choices => {
-    matches.add(paths.path_with(choices))
-    add(report.choice(processor, choices))
+  path = ShortPath.of(captured.processor)
+  var matches = ambiguity.Matches.new(), composer = Composer.of(path.short)
+  io.with_stdout(add => search.each_match(path.short, captured.evidence, choices => {
+    matches.add(composer.path_with(choices))
+    add(report.choice(path.whole, path.expand(choices)))
   }))
 
   match matches.verdict() {
