@@ -358,3 +358,14 @@ dozens of uncertain stages in seconds. Remembering those takes up to about 5 MB 
 it still has to print every match. With `order` or `swap-address-bits` it may have to try every
 combination. It's meant for up to about a billion of those. More can take very long, with no sign of
 progress.
+
+It tries from about 10 to 260 million wirings a second, and is slower with many stages of few
+candidates. These rates are for a billion wirings of bridges with a random `order`, on one x86-64
+machine. The bridges and the capture matter too, and other runs of the last shape reached 50.
+
+| Stages | Candidates at each | Million wirings a second | Without AVX-512 |
+|-|-|-|-|
+| 3 | 1,000 | 260 | 35 |
+| 9 | 10 | 125 | 29 |
+| 15 | 4 | 50 | 18 |
+| 30 | 2 | 14 | 9 |
