@@ -1,10 +1,7 @@
 # Notes
 
 ## Open questions about the spec
-- What if another record's field lies in a record's padding? Zeroing it would break rules 1 and 2,
-  and sparing it would break rule 12. For now `transfers` and `header` refuse to show the padded
-  record, at the later of its line and the field's. `layout` and `recipes` make no whole write, so
-  they accept it. Should they refuse it too, or should a whole write go around the field?
+None.
 
 ## Rules that must always hold
 1. What one processor writes, whole or by field, every other reads back identically, either way.
@@ -17,8 +14,9 @@
 7. Every number in a capture is read as hexadecimal, or its line is refused, apart from the width in
    `loadN`.
 8. Naming a processor again changes nothing in the output.
-9. If a whole read overlaps one whole write and sees the `last` field change, it gets all of that
-   write's values.
+9. If a whole read overlaps one whole write, and finds the `last` field changed from what it held
+   just before that write, it gets all of that write's values. So a writer still has to wait for its
+   reader.
 10. A header's functions make just the accesses that `transfers` and `recipes` show, in that order,
     plus one load for each merge.
 11. Every header that's printed compiles without warnings, as C99 and as each later C.
@@ -31,7 +29,7 @@
   may flip or exchange those bits, but not tie one to 0 or 1.
 - A bridge never splits or widens an access.
 - A field that a path can't store by itself is written by load, merge and store. That's marked
-  `not atomic`, and isn't refused.
+  `not atomic`, and isn't refused, even if it rewrites another record's `last` field.
 - A capture is the known contents of memory, and one processor's loads from it.
 - About a billion combinations of candidates is enough for `identify`. It doesn't refuse more.
 - A line ends with LF, CR LF or CR, and a file may mix them. Files are UTF-8, but a comment may hold
@@ -42,6 +40,7 @@
 - Records are always shown in the description's order, and one with no fields prints nothing.
   It isn't in a header either, so its name isn't checked.
 - A field of a `like` record has to be one aligned access that the processor's path allows.
+- Another record's field in a record's padding is refused at the later of the two lines.
 - Two records' spans may share padding, and the span of a record with no fields may cover anything.
 - Whether a write would split a `last` field is judged with the padding, which can fill out a store.
 - A step that would misalign an access is refused, and so is `swap-bytes`, `swap-halves` or

@@ -234,7 +234,14 @@ makes each store that `transfers` lists, in the same order. So `storeN` has to a
 that isn't a constant.
 
 `transfers` and `header` refuse to show a record that has another record's field in its padding,
-since a whole write would zero that field.
+since a whole write would zero that field and doesn't go around it. The other commands accept it,
+and so do those two if `-r` leaves that record out.
+
+**A `like` record's span is in memory too,** so its padding may lie outside the N bytes that its own
+processor sees at that address. With `record a at 0x100 like gauges size 6` and `u32 x at 0`, gauges
+zeroes the padding by `store16(0x106)`. That clears whatever it keeps just past its six bytes, and
+leaves its own 0x104 as it was. A span that begins and ends at multiples of 16 is the same bytes to
+every processor.
 
 ## Identifying a wiring
 
