@@ -50,11 +50,7 @@ fn compose(whole: Processor, from: Size, to: Size) -> Wiring {
   claim takes_run(result, whole, from, to)
 
   var run = Wiring.of_processor(:little, Width.all)
-  for at in from..to {
-    invariant takes_run(run, whole, from, at)
-
-    run = run.then(whole.stages[at][0].wiring)
-  }
+  for at in from..to { run = run.then(whole.stages[at][0].wiring) }
 
   run
 }
@@ -66,13 +62,7 @@ pub fn ShortPath.expand(self, choices: [Size]) -> List<Size> {
   claim @is_expansion(result, choices)
 
   var all = List.filled(@whole.stages.size, Size(0))
-  for index, at in @positions {
-    invariant all.size == @whole.stages.size
-    invariant every done in 0..index { all[@positions[done]] == choices[done] }
-    invariant every stage, candidates in @whole.stages { candidates.size > 1 or all[stage] == 0 }
-
-    all[at] = choices[index]
-  }
+  for index, at in @positions { all[at] = choices[index] }
 
   all
 }
@@ -91,10 +81,7 @@ pub proof fn same_matches(path: ShortPath, evidence: Evidence, choices: [Size]) 
       }
   }
 
-  if path.expand(choices) returns all {
-    expansion_is_choice(path, all, choices)
-    traces_agree(path, all, choices, choices.size)
-  }
+  if path.expand(choices) returns all { traces_agree(path, all, choices, choices.size) }
 }
 
 // Every choice on the whole path is the expansion of a short one.

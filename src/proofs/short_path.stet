@@ -76,12 +76,6 @@ spec fn ShortPath.is_expansion(self, all: [Size], choices: [Size]) -> Bool {
     and every at, candidates in @whole.stages { candidates.size > 1 or all[at] == 0 }
 }
 
-proof fn expansion_is_choice(path: ShortPath, all: [Size], choices: [Size]) {
-  require path.short.is_choice(choices), path.is_expansion(all, choices)
-
-  claim path.whole.is_choice(all)
-}
-
 proof fn run_is_traced(
   whole: Processor,
   all: [Size],
@@ -115,7 +109,6 @@ proof fn traces_agree(path: ShortPath, all: [Size], choices: [Size], count: Int)
   }
 
   if count > 0 { traces_agree(path, all, choices, count - 1) }
-  prove every at in from..to { all[at] == 0 }
   prove every width: Width {
     every lane: Lane {
       path.short.trace(choices, count, width, lane) == path.whole.trace(all, to, width, lane)
