@@ -22,7 +22,8 @@ None.
 11. Every header that's printed compiles without warnings, as C99 and as each later C.
 12. After a whole write by any processor, the record's padding is all zero.
 13. In any header, a `last` field is set by one store and got by one load.
-14. If a load that every listed wiring allows would rule some out, `identify` suggests one that does.
+14. If a load that every listed wiring allows would rule some out, `identify` suggests one that
+    does.
 
 ## Other rules that a user would notice
 - The low address bits are bits 0 to 3, so a byte never leaves its aligned 16-byte line. A bridge

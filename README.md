@@ -334,7 +334,8 @@ before the text is printed.
   tell some apart. If a load that they all allow would rule some out, such a load is suggested.
 - Only tested: that the search ends, that each load is paired with the memory above it, that each
   match is printed by its bridges' names and counted in the advice, and which advice is chosen when
-  several would do. So is that the command passes each of these proved steps' results to the next.
+  several would do. So is the code that joins these proved steps together, and that known bridges
+  add little time.
 
 **The fewest accesses** is only tested, against the best of all the aligned accesses that a path
 allows. That's done for every size of field at every offset with every set of widths, for scattered
