@@ -57,6 +57,36 @@ test "identify names a processor alone if it has no bridges" with scenarios {
   })
 }
 
+test "known bridges are named in their places among the chosen ones" with scenarios {
+  unit = """
+    bridge plain
+      8 32: straight
+    bridge turn
+      8: xor 1
+      32: order 1 2 3 0
+    bridge mirror
+      8 32: reverse
+    processor radio big widths 8 32 via turn plain|turn|mirror mirror turn plain|turn|mirror
+    """
+  start = """
+    memory 0x200 a0 a1 a2 a3 a4 a5 a6 a7 a8 a9 aa ab ac ad ae af
+    load32 0x200 = 0xa3a2a1a0
+    memory 0x204 11 22
+    """
+  with_tool(() => {
+    expect identify_radio(unit, "{start}\nload8 0x204 = 0x11") == CommandResult {
+      stdout: "radio via turn plain mirror turn plain\nradio via turn turn mirror turn turn\n",
+      stderr: "lanes: these wirings all move bytes alike, so no capture can tell them apart\n",
+    }
+
+    // The second memory line has replaced this byte.
+    expect identify_radio(unit, "{start}\nload8 0x204 = 0xa4") == CommandResult {
+      exit_code: 1,
+      stderr: "lanes: none of the candidates explains the capture\n",
+    }
+  })
+}
+
 test "identify says how to tell the matches apart" with scenarios {
   with_tool(() => {
     write_file(

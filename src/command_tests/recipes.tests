@@ -1,5 +1,5 @@
 import server/scenarios { run_command, write_file }
-import ./tool { printed, small_and_wide, with_tool }
+import ./tool { printed, refused, small_and_wide, twisted, with_tool }
 
 test "recipes swap, merge and split as each path needs" with scenarios {
   with_tool(() => {
@@ -35,6 +35,35 @@ test "recipes swap, merge and split as each path needs" with scenarios {
         b  read   v = load32(0x4) >> 24;
         b  write  store32(0x4, (load32(0x4) & 0xffffff) | (v << 24));  // not atomic: rewrites r.y, unnamed bytes
       """)
+  })
+}
+
+test "a recipe may mix widths" with scenarios {
+  with_tool(() => {
+    write_file("unit", twisted)
+    expect run_command("recipes unit -r trip") == printed("""
+      trip.time: u40
+        dial    read   v = (swap32(load32(0x108)) << 8) & 0xffffff0000;
+        dial    read   v |= (load64(0x110) >> 32) & 0xffff;
+        dial    write  store8(0x107, v >> 24);
+        dial    write  store8(0x10d, v >> 32);
+        dial    write  store8(0x10f, v >> 16);
+        dial    write  store8(0x110, v >> 8);
+        dial    write  store8(0x118, v);
+        gauges  read   v = (load32(0x10c) << 16) & 0xffffff0000;
+        gauges  read   v |= load16(0x112);
+        gauges  write  store16(0x10c, v >> 16);
+        gauges  write  store8(0x10e, v >> 32);
+        gauges  write  store16(0x112, v);
+      """)
+  })
+}
+
+test "fields that share a byte are refused, even if -r names neither record" with scenarios {
+  with_tool(() => {
+    write_file("unit", twisted + "record horn at 0x100 little\n  u8 on at 7\n")
+    expect run_command("recipes unit -r trip")
+      == refused("unit:16: horn.on and status.speed would share the byte at 0x107")
   })
 }
 

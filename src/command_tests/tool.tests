@@ -42,3 +42,22 @@ pub const trip_of_12 = """
     u32 time at 6
 
   """
+
+// Its bridge twist moves the bytes of each width differently.
+pub const twisted = """
+  bridge twist
+    8: swap-address-bits 0 3
+    32: order 1 2 3 0, xor 4
+    64: swap-words, swap-bytes
+  bridge munge
+    8: xor 3
+    16: xor 2
+    32: straight
+  processor dial little widths 8 16 32 64 via twist
+  processor gauges big widths 8 16 32 via munge
+  record status at 0x100 like gauges
+    u16 speed at 4
+  record trip at 0x108 big
+    u40 time at 5
+
+  """

@@ -1,6 +1,7 @@
 import server/scenarios { CommandResult, run_command, write_file }
 import ./tool {
-  printed, refused, small_and_wide, split_count, trip_of_12, with_tool, write_dashboard_with,
+  printed, refused, small_and_wide, split_count, trip_of_12, twisted, with_tool,
+  write_dashboard_with,
 }
 
 test "transfers shows the accesses that carry each whole record" with scenarios {
@@ -222,5 +223,15 @@ test "a whole write that would zero another record's field is refused, and nothi
       write_dashboard_with(records.replace(" size 12", "").replace(" size 65536", ""))
       expect result.exit_code == 0 and result == run_command(command)
     }
+  })
+}
+
+test "a span that covers an earlier record's field is refused at its own line" with scenarios {
+  with_tool(() => {
+    write_file("unit", twisted + "record horn at 0x100 little size 7\n  u8 on at 0\n")
+    expect run_command("transfers unit") == refused(
+      "unit:15: a whole write of horn would zero status.speed, "
+        + "which has a byte in its padding at 0x106"
+    )
   })
 }
