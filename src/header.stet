@@ -6,10 +6,11 @@ import fnv
 import ./c_names
 import ./memory { Memory, PlacedField }
 import ./recipe { Direction }
-import ./report { Viewer, hex }
+import ./report { hex }
 import ./shuffle
 import ./steps { ByteCount, Width }
 import ./transfer { Piece, Transfer }
+import ./viewer { Viewer }
 
 // What comes before the records.
 pub fn opening(viewer: Viewer) -> Text {

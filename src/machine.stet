@@ -3,10 +3,10 @@
 import ./description { Span }
 import ./memory { Cells, Memory, PlacedField, are_distinct }
 import ./recipe { Access, carry_all, for_field, is_wired_to }
-import ./report { Viewer }
 import ./shuffle { ByteSet, mask_of, value_of }
 import ./steps { Place }
 import ./transfer { Piece, Transfer, any_carries, any_covers, covers, is_padding }
+import ./viewer { Viewer }
 import ./wiring { Spot, Wiring }
 
 part whole_records, proofs/machine, proofs/whole_records

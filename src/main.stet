@@ -9,11 +9,12 @@ import ./composer { Composer }
 import ./description { Description }
 import ./header
 import ./memory { Memory, PlacedField }
-import ./report { Viewer }
+import ./report
 import ./search
 import ./short_path { ShortPath }
 import ./syntax
 import ./transfer
+import ./viewer { Viewer }
 
 // Works out how shared memory appears to processors whose bridges move bytes around.
 data Options { command: Command }

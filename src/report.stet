@@ -6,19 +6,8 @@ import ./recipe { Access }
 import ./shuffle
 import ./steps { Place, Width }
 import ./transfer { Transfer }
-import ./wiring { Route, Spot, Wiring }
-
-// A processor with its composed path to memory.
-pub type Viewer { pub readonly name: Text, pub readonly path: Wiring }
-  claim Width.all.any(width => @path.allows(width))
-
-pub fn Viewer.of(processor: Processor) -> Viewer {
-  claim if succeeds {
-    result.name == processor.name and processor.has_only_path(result.path)
-  }
-
-  Viewer { name: processor.name, path: processor.path() }
-}
+import ./viewer { Viewer }
+import ./wiring { Route, Spot }
 
 // Shows each width's permutation as what its loads would return if memory held 00 01 02 and so on.
 pub fn path(viewer: Viewer) -> Text {
