@@ -1,5 +1,5 @@
 // What records and fields are called in a C header, and which names can't be used there.
-import ./description { Record }
+import ./memory { PlacedRecord }
 import ./syntax { Mistake }
 
 pub fn identifier(name: Str) -> Text { name.replace("-", "_") }
@@ -19,12 +19,13 @@ pub fn Declared.new() -> Declared { Declared {} }
 
 // Fails at the first line whose name wouldn't compile, or would collide with an earlier one. Two
 // structs or two members can only collide if their functions do.
-pub fn Declared.add_record(edit self, name: Str, record: Record) {
-  check(identifier(name), record.line_number)
-  @add_functions([reader(name), writer(name)], record.line_number)
-  for field_name, field in record.fields {
-    check(identifier(field_name), field.line_number)
-    @add_functions([getter(name, field_name), setter(name, field_name)], field.line_number)
+pub fn Declared.add_record(edit self, record: PlacedRecord) {
+  check(identifier(record.name), record.line_number)
+  @add_functions([reader(record.name), writer(record.name)], record.line_number)
+  for field in record.fields {
+    check(identifier(field.name), field.line_number)
+    functions = [getter(record.name, field.name), setter(record.name, field.name)]
+    @add_functions(functions, field.line_number)
   }
 }
 

@@ -1,10 +1,11 @@
 import ./description
+import ./memory { Memory }
 
 // Returns the line number and message with which a header of these records is refused.
 fn refusal(lines: [Str]) -> Text {
   var declared = Declared.new()
-  for name, record in description.parse(lines.join("\n")).records {
-    declared.add_record(name, record) catch e { return "{e.line_number}: {e.message}" }
+  for record in Memory.of(description.parse(lines.join("\n"))).records {
+    declared.add_record(record) catch e { return "{e.line_number}: {e.message}" }
   }
 
   "accepted"

@@ -4,7 +4,7 @@
 // own, on arguments that are safe to evaluate twice, and the header's own names begin with lanes_.
 import fnv
 import ./c_names
-import ./memory { Memory, PlacedField }
+import ./memory { Memory, PlacedField, PlacedRecord }
 import ./recipe { Direction }
 import ./report { hex }
 import ./shuffle
@@ -49,17 +49,16 @@ fn guarded(name: Str, code: Str) -> Text {
 }
 
 // A record's struct and its functions.
-pub fn record(fields: [PlacedField], viewer: Viewer, memory: Memory) -> Text {
-  name = fields[0].record
+pub fn record(placed: PlacedRecord, viewer: Viewer, memory: Memory) -> Text {
+  PlacedRecord { name, fields, .. } = placed
   tag = c_names.identifier(name)
-  span = memory.spans.get(name)
   members = fields.map(field => "  {type_for(field.cells.size)} {member(field)};\n").join("")
   var parts: List<Text> = [
     "struct {tag} \{\n{members}};\n",
     function(
       "void {c_names.reader(name)}(struct {tag} *lanes_record)",
       loads(
-        transfer.plan(viewer.path, fields, span, :reading),
+        transfer.plan(viewer.path, placed, :reading),
         fields,
         field => "lanes_record->{member(field)}",
       ),
@@ -67,7 +66,7 @@ pub fn record(fields: [PlacedField], viewer: Viewer, memory: Memory) -> Text {
     function(
       "void {c_names.writer(name)}(const struct {tag} *lanes_record)",
       stores(
-        transfer.plan(viewer.path, fields, span, :writing),
+        transfer.plan(viewer.path, placed, :writing),
         viewer,
         memory,
         position => "(uint64_t)lanes_record->{member(fields[position])}",
@@ -76,25 +75,25 @@ pub fn record(fields: [PlacedField], viewer: Viewer, memory: Memory) -> Text {
   ]
 
   for field in fields {
-    parts.push(getter(field, viewer))
-    parts.push(setter(field, viewer, memory))
+    parts.push(getter(name, field, viewer))
+    parts.push(setter(name, field, viewer, memory))
   }
 
   "\n{guarded(tag, parts.join("\n"))}"
 }
 
-fn getter(field: PlacedField, viewer: Viewer) -> Text {
+fn getter(record_name: Str, field: PlacedField, viewer: Viewer) -> Text {
   kind = type_for(field.cells.size)
   statements = loads(recipe_for(field, viewer, :reading), [field], _ => "lanes_value")
   function(
-    "{kind} {c_names.getter(field.record, field.own_name())}(void)",
+    "{kind} {c_names.getter(record_name, field.name)}(void)",
     "  {kind} lanes_value;\n{statements}  return lanes_value;\n",
   )
 }
 
-fn setter(field: PlacedField, viewer: Viewer, memory: Memory) -> Text {
+fn setter(record_name: Str, field: PlacedField, viewer: Viewer, memory: Memory) -> Text {
   function(
-    "void {c_names.setter(field.record, field.own_name())}(uint64_t lanes_value)",
+    "void {c_names.setter(record_name, field.name)}(uint64_t lanes_value)",
     stores(recipe_for(field, viewer, :writing), viewer, memory, _ => "lanes_value"),
   )
 }
@@ -216,7 +215,7 @@ fn expression(piece: Piece, direction: Direction, source: Str) -> Text {
   shuffle.expression(piece.access.terms(direction), source, swap_name: "lanes_swap")
 }
 
-fn member(field: PlacedField) -> Text { c_names.identifier(field.own_name()) }
+fn member(field: PlacedField) -> Text { c_names.identifier(field.name) }
 
 // The smallest of C's unsigned types that holds this many bytes.
 fn type_for(size: ByteCount) -> Text {

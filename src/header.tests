@@ -4,7 +4,7 @@ import ./description
 fn code_for(text: Str) -> Text {
   unit = description.parse(text)
   memory = Memory.of(unit)
-  record(memory.records()[0], Viewer.of(unit.processors["p"]), memory)
+  record(memory.records[0], Viewer.of(unit.processors["p"]), memory)
 }
 
 const door_lock = """

@@ -1,7 +1,7 @@
 // What the hardware does when it runs a recipe, and the proof that values read back through it.
 // Nothing here is built into the program.
 import ./description { Span }
-import ./memory { Cells, Memory, PlacedField, are_distinct }
+import ./memory { Cells, Memory, PlacedField, PlacedRecord, are_apart, are_distinct }
 import ./recipe { Access, carry_all, for_field, is_wired_to }
 import ./shuffle { ByteSet, mask_of, value_of }
 import ./steps { Place }
@@ -140,26 +140,31 @@ pub proof fn value_reads_back(
   same_bytes_are_equal(found, low_bytes(v, field.cells.size))
 }
 
-// Writing one field doesn't change what anyone reads from another.
+// Writing one field doesn't change what anyone reads from another, in its record or any other. Each
+// is given by its record's position, and then its own.
 pub proof fn other_fields_survive(
   ram: Ram,
   writer: Viewer,
   reader: Viewer,
   placed: Memory,
-  written: Size,
-  other: Size,
+  written: (Size, Size),
+  other: (Size, Size),
   v: u64,
 ) {
-  require written < placed.fields.size, other < placed.fields.size, written != other
+  require written.0 < placed.records.size, written.1 < placed.records[written.0].fields.size
+  require other.0 < placed.records.size, other.1 < placed.records[other.0].fields.size
+  require written != other
 
-  spec stores = for_field(writer.path, placed.fields[written], :writing)
-  spec loads = for_field(reader.path, placed.fields[other], :reading)
+  spec written_field = placed.records[written.0].fields[written.1]
+  spec other_field = placed.records[other.0].fields[other.1]
+  spec stores = for_field(writer.path, written_field, :writing)
+  spec loads = for_field(reader.path, other_field, :reading)
   spec after = ram.after_stores(writer.path, stores, v)
   claim after.after_loads(reader.path, loads) == ram.after_loads(reader.path, loads)
 
-  writes_only_its_field(ram, writer, placed.fields[written], v)
-  reads_its_field(ram, reader, placed.fields[other])
-  reads_its_field(after, reader, placed.fields[other])
+  writes_only_its_field(ram, writer, written_field, v)
+  reads_its_field(ram, reader, other_field)
+  reads_its_field(after, reader, other_field)
   same_bytes_are_equal(after.after_loads(reader.path, loads), ram.after_loads(reader.path, loads))
 }
 

@@ -8,7 +8,7 @@ import ./capture { Capture }
 import ./composer { Composer }
 import ./description { Description }
 import ./header
-import ./memory { Memory, PlacedField }
+import ./memory { Memory, PlacedRecord }
 import ./report
 import ./search
 import ./short_path { ShortPath }
@@ -70,50 +70,46 @@ fn choose_viewers(unit: Description, names: [Text]) -> List<Viewer> {
     else fail Refusal { message: "there's no processor called {name}" }))
 }
 
-fn place_fields(unit: Description, options: FieldOptions) -> (Memory, List<Viewer>) {
-  for name in options.record {
+// What a command is asked to show.
+data Selection {
+  memory: Memory,            // has every record, since a store may rewrite one that isn't shown
+  record_names: List<Text>,  // all are shown if there are none
+  viewers: List<Viewer>,
+}
+
+// Fails if a name is unknown, if any record's field can't be placed, or if a chosen processor has
+// no usable path.
+fn Selection.parse(text: Str, processor_names: [Text], record_names: [Text]) -> Selection {
+  unit = description.parse(text)
+  for name in record_names {
     if not unit.records.has(name) { fail Refusal { message: "there's no record called {name}" } }
   }
 
   memory = Memory.of(unit)
-  if memory.fields.is_empty() { fail Refusal { message: "no field is described" } }
-  (memory, choose_viewers(unit, options.processor))
+  if memory.records.is_empty() { fail Refusal { message: "no field is described" } }
+  Selection { memory, record_names, viewers: choose_viewers(unit, processor_names) }
 }
 
-fn read_fields(file: cli.File, options: FieldOptions) -> (Memory, List<Viewer>) {
-  with_file(file, text => place_fields(description.parse(text), options))
-}
-
-// Also checks that the chosen processors can exchange the chosen records whole.
-fn place_records(unit: Description, options: FieldOptions) -> (Memory, List<Viewer>) {
-  (memory, viewers) = place_fields(unit, options)
-  for fields in options.records_in(memory) {
-    memory.check_padding(fields[0].record)
-    span = memory.spans.get(fields[0].record)
-    for viewer in viewers { transfer.check_last(viewer.name, viewer.path, fields, span) }
+// In the description's order.
+fn Selection.records(self) -> List<read PlacedRecord> {
+  var chosen = List<read PlacedRecord>()
+  for record in @memory.records {
+    if @record_names.is_empty() or @record_names.has(record.name) { chosen.push(record) }
   }
 
-  (memory, viewers)
+  chosen
 }
 
-// Also checks that the chosen records' names will do in C.
-fn place_for_header(unit: Description, options: FieldOptions) -> (Memory, List<Viewer>) {
-  (memory, viewers) = place_records(unit, options)
+fn Selection.check_padding_and_last(self) {
+  for record in @records() {
+    @memory.check_padding(record)
+    for viewer in @viewers { transfer.check_last(viewer.name, viewer.path, record) }
+  }
+}
+
+fn Selection.check_c_names(self) {
   var declared = c_names.Declared.new()
-  for fields in options.records_in(memory) {
-    declared.add_record(fields[0].record, unit.records[fields[0].record])
-  }
-
-  (memory, viewers)
-}
-
-fn FieldOptions.selects(self, field: PlacedField) -> Bool {
-  @record.is_empty() or @record.has(field.record)
-}
-
-// Returns the fields of each chosen record that has any.
-fn FieldOptions.records_in(self, memory: Memory) -> List<[PlacedField]> {
-  memory.records().filter(fields => @selects(fields[0]))
+  for record in @records() { declared.add_record(record) }
 }
 
 fn identify(captured: Capture) -> u8 {
@@ -153,36 +149,46 @@ fn run(command: Command) -> u8 {
       io.with_stdout(add => for viewer in viewers { add(report.path(viewer)) })
     }
     :layout(file, options) => {
-      (memory, viewers) = read_fields(file, options)
+      shown = with_file(file, text => Selection.parse(text, options.processor, options.record))
       io.with_stdout(
-        add => for field in memory.fields {
-          if options.selects(field) { add(report.layout(field, viewers)) }
+        add => for record in shown.records() {
+          for field in record.fields { add(report.layout(field, shown.viewers)) }
         }
       )
     }
     :recipes(file, options) => {
-      (memory, viewers) = read_fields(file, options)
+      shown = with_file(file, text => Selection.parse(text, options.processor, options.record))
       io.with_stdout(
-        add => for field in memory.fields {
-          if options.selects(field) { add(report.recipes(field, viewers, memory)) }
+        add => for record in shown.records() {
+          for field in record.fields { add(report.recipes(field, shown.viewers, shown.memory)) }
         }
       )
     }
     :transfers(file, options) => {
-      (memory, viewers) = with_file(file, text => place_records(description.parse(text), options))
+      shown = with_file(file, text => {
+        selection = Selection.parse(text, options.processor, options.record)
+        selection.check_padding_and_last()
+        selection
+      })
+
       io.with_stdout(
-        add => for fields in options.records_in(memory) {
-          add(report.transfers(fields, viewers, memory))
+        add => for record in shown.records() {
+          add(report.transfers(record, shown.viewers, shown.memory))
         }
       )
     }
-    :header(file, processor, header_options) => {
-      options = FieldOptions { processor: [processor], record: header_options.record }
-      (memory, viewers) =
-        with_file(file, text => place_for_header(description.parse(text), options))
+    :header(file, processor, options) => {
+      shown = with_file(file, text => {
+        selection = Selection.parse(text, [processor], options.record)
+        selection.check_padding_and_last()
+        selection.check_c_names()
+        selection
+      })
+
+      viewer = shown.viewers[0]
       io.with_stdout(add => {
-        add(header.opening(viewers[0]))
-        for fields in options.records_in(memory) { add(header.record(fields, viewers[0], memory)) }
+        add(header.opening(viewer))
+        for record in shown.records() { add(header.record(record, viewer, shown.memory)) }
       })
     }
     :identify(unit_file, capture_file) => {

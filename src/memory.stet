@@ -1,5 +1,5 @@
 // Works out which bytes of shared memory hold each field.
-import ./description { Description, Field, Span }
+import ./description { Description, Field, Record, Span }
 import ./steps { Place, Width }
 import ./syntax { Mistake }
 import ./wiring { ByteOrder, Spot, Wiring }
@@ -14,9 +14,9 @@ pub spec fn are_distinct(cells: [u64]) -> Bool {
 }
 
 pub type PlacedField {
-  pub readonly record: Text,
-  pub readonly name: Text,    // as in status.speed
-  pub readonly address: u64,  // as declared
+  pub readonly name: Text,       // as in speed
+  pub readonly full_name: Text,  // as in status.speed
+  pub readonly address: u64,     // as declared
   pub readonly cells: Cells,
   pub readonly is_last: Bool,
   pub readonly line_number: Int,
@@ -24,120 +24,166 @@ pub type PlacedField {
   // A field's bytes are all at different addresses.
   claim are_distinct(@cells)
 
-// The field's name without its record's, as in speed.
-pub fn PlacedField.own_name(self) -> Str { @name[@record.size + 1..] }
+pub spec fn PlacedField.overlaps(self, other: PlacedField) -> Bool {
+  any cell in @cells { other.cells.has(cell) }
+}
 
 fn PlacedField.check_within(self, span: Span) {
   claim succeeds == every cell in @cells { span.first <= cell <= span.last }
 
   if @cells.first_where(cell => not span.has(cell)) is some(cell) {
-    message = "{@name} would have a byte at 0x{cell.hex(1)}, "
+    message = "{@full_name} would have a byte at 0x{cell.hex(1)}, "
       + "outside its record's 0x{span.first.hex(1)} to 0x{span.last.hex(1)}"
     fail Mistake { line_number: @line_number, message }
   }
 }
 
-pub type Memory {
-  pub readonly fields: List<PlacedField> = [],
-  pub readonly spans: Map<Text, Span> = Map(),  // for each record that has a size
-  owners: Map<u64, Size> = Map(),  // for each cell in use, its field's position in `fields`
+pub type PlacedRecord {
+  pub readonly name: Text,
+  pub readonly line_number: Int,
+  pub readonly span: Span?,  // if it has a size
+  pub readonly fields: List<PlacedField>,
 }
-  // No two fields share a byte.
-  claim every a, first in @fields {
-    every b, second in @fields {
-      a == b or every cell in first.cells { not second.cells.has(cell) }
+  claim are_apart(@fields)
+
+// No two of the fields share a byte.
+pub spec fn are_apart(fields: [PlacedField]) -> Bool {
+  every a, first in fields {
+    every b, second in fields { a == b or not first.overlaps(second) }
+  }
+}
+
+// A record's position in a Memory, and a field's position in that record.
+data Owner { record: Size, field: Size }
+
+pub type Memory {
+  pub readonly records: List<PlacedRecord> = [],  // those that have fields
+  owners: Map<u64, Owner> = Map(),                // for each cell in use
+}
+  // Fields of different records share no byte either.
+  claim every a, first in @records {
+    every b, second in @records {
+      a == b or every field in first.fields {
+        every other in second.fields { not field.overlaps(other) }
+      }
     }
   }
   // The owners agree with the fields.
-  claim every position, field in @fields {
-    every cell in field.cells { @owners.get(cell) == position }
+  claim every at, record in @records {
+    every position, field in record.fields {
+      every cell in field.cells { @owners.get(cell) == Owner { record: at, field: position } }
+    }
   }
-  claim every cell, position in @owners {
-    position < @fields.size and @fields[position].cells.has(cell)
+  claim every cell, owner in @owners {
+    owner.record < @records.size
+      and owner.field < @records[owner.record].fields.size
+      and @records[owner.record].fields[owner.field].cells.has(cell)
   }
 
 // Fails if two fields would share a byte, or if one would lie outside its record's span.
 pub fn Memory.of(unit: Description) -> Memory {
   var memory = Memory {}, paths = Map<Text, Wiring>()
-  for record_name, record in unit.records {
+  memory.records.reserve_exact(unit.records.size)
+  for name, record in unit.records {
     placement: Placement = match record.layout {
       :ordered(order) => :ordered(order)
       :like(owner) =>
         :stored_through(paths.get_or_insert_by(owner, () => unit.processors[owner].path()))
     }
 
-    if record.span is some(span) { memory.spans[record_name] = span }
-    for field_name, field in record.fields {
-      placed = PlacedField {
-        record: record_name,
-        name: "{record_name}.{field_name}",
-        address: field.address,
-        cells: placement.cells(field),
-        is_last: field.is_last,
-        line_number: field.line_number,
-      }
-
-      if record.span is some(span) { placed.check_within(span) }
-      memory.add(placed)
-    }
+    if not record.fields.is_empty() { memory.add_record(name, record, placement) }
   }
 
   memory
 }
 
-// Returns the fields of each record that has any.
-pub fn Memory.records(self) -> List<[PlacedField]> { @fields.chunks_by(field => field.record[..]) }
+fn Memory.add_record(edit self, name: Str, record: Record, placement: Placement) {
+  var fields = List<PlacedField>()
+  fields.reserve_exact(record.fields.size)
+  @records.push(PlacedRecord { name, line_number: record.line_number, span: record.span, fields })
+  for field_name, field in record.fields {
+    placed = PlacedField {
+      name: field_name,
+      full_name: "{name}.{field_name}",
+      address: field.address,
+      cells: placement.cells(field),
+      is_last: field.is_last,
+      line_number: field.line_number,
+    }
 
-pub fn Memory.owner(self, cell: u64) -> read PlacedField? {
-  claim match result {
-    some(owner) => @fields.has(owner) and owner.cells.has(cell)
-    none => every field in @fields { not field.cells.has(cell) }
+    if record.span is some(span) { placed.check_within(span) }
+    @add_field(placed)
   }
-
-  @fields[try @owners.get(cell)]
 }
 
-// Fails if a whole write of this record would zero another record's field.
-pub fn Memory.check_padding(self, record: Str) {
-  claim fails
-    == (@spans.get(record) is some(span) and any other in @fields {
-      other.record != record and any cell in other.cells { span.has(cell) }
-    })
+// Adds a field to the latest record.
+fn Memory.add_field(edit self, take field: PlacedField) {
+  require not @records.is_empty()
 
-  span = @spans.get(record) else return
-  for cell in span.first..=span.last {
-    if @owner(cell) is some(other) and other.record != record {
-      message = "a whole write of {record} would zero {other.name}, "
-        + "which has a byte in its padding at 0x{cell.hex(1)}"
-      fail Mistake { line_number: max(span.line_number, other.line_number), message }
+  claim fails == any record in old @records {
+    any other in record.fields { field.overlaps(other) }
+  }
+
+  claim if succeeds {
+    @records.size == (old @records).size and every at, before in old @records {
+      @records[at].name == before.name
+        and @records[at].span == before.span
+        and @records[at].fields
+          == if at == @records.size - 1 { before.fields + [field] } else { before.fields }
     }
   }
-}
-
-fn Memory.add(edit self, take field: PlacedField) {
-  claim fails == any other in old @fields {
-    any cell in field.cells { other.cells.has(cell) }
-  }
-
-  claim if succeeds { @fields == old @fields + [field] }
 
   for cell in field.cells {
-    if @owner(cell) is some(other) {
-      message = "{field.name} and {other.name} would share the byte at 0x{cell.hex(1)}"
+    if @field_at(cell) is some(other) {
+      message = "{field.full_name} and {other.full_name} would share the byte at 0x{cell.hex(1)}"
       fail Mistake { line_number: field.line_number, message }
     }
   }
 
+  latest = @records.size - 1
+  owner = Owner { record: latest, field: @records[latest].fields.size }
   for byte, cell in field.cells {
     invariant every other: u64 {
       @owners.get(other)
-        == if field.cells[..byte].has(other) { @fields.size } else { (old @owners).get(other) }
+        == if field.cells[..byte].has(other) { owner } else { (old @owners).get(other) }
     }
 
-    @owners[cell] = @fields.size
+    @owners[cell] = owner
   }
 
-  @fields.push(field)
+  @records[latest].fields.push(field)
+}
+
+pub fn Memory.field_at(self, cell: u64) -> read PlacedField? {
+  claim match result {
+    some(field) => field.cells.has(cell) and any record in @records { record.fields.has(field) }
+    none => every record in @records {
+      every field in record.fields { not field.cells.has(cell) }
+    }
+  }
+
+  owner = try @owners.get(cell)
+  @records[owner.record].fields[owner.field]
+}
+
+// Fails if a whole write of this record would zero another record's field.
+pub fn Memory.check_padding(self, record: PlacedRecord) {
+  claim fails
+    == (record.span is some(span) and any other in @records {
+      other.name != record.name and any field in other.fields {
+        any cell in field.cells { span.has(cell) }
+      }
+    })
+
+  span = record.span else return
+  for cell in span.first..=span.last {
+    if @owners.get(cell) is some(owner) and @records[owner.record].name != record.name {
+      field = @records[owner.record].fields[owner.field]
+      message = "a whole write of {record.name} would zero {field.full_name}, "
+        + "which has a byte in its padding at 0x{cell.hex(1)}"
+      fail Mistake { line_number: max(span.line_number, field.line_number), message }
+    }
+  }
 }
 
 // A record's layout, with its owner's path composed.

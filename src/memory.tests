@@ -10,7 +10,8 @@ const lopsided = """
   """
 
 fn cells_of(records: Str) -> List<Cells> {
-  Memory.of(description.parse(lopsided + records)).fields.map(field => field.cells)
+  memory = Memory.of(description.parse(lopsided + records))
+  memory.records.flat_map(record => record.fields.map(field => field.cells))
 }
 
 test "a little or big record lies at its declared addresses" {
@@ -65,7 +66,8 @@ test "what has to be in the span is where a field lands, and not where it's decl
 }
 
 fn check_padding_of_r(records: Str) {
-  Memory.of(description.parse(lopsided + records)).check_padding("r")
+  memory = Memory.of(description.parse(lopsided + records))
+  memory.check_padding(memory.records.first_where(record => record.name == "r") else panic("no r"))
 }
 
 const padded = "record r at 0x10 big size 4\nu8 a at 1\n"
@@ -82,9 +84,9 @@ test "another record's field may lie beside a span, but not in it" {
 
 test "the span's line is refused if it's the later, and a field counts where it lands" {
   expect check_padding_of_r(
-    "record s at 0 like host\nu8 x at 3\nrecord r at 0 big size 1"
+    "record s at 0 like host\nu8 x at 3\nrecord r at 0 big size 2\nu8 a at 1"
   ) fails Mistake { line_number: 7, .. }
-  check_padding_of_r("record s at 0 like host\nu8 x at 0\nrecord r at 0 big size 1")
+  check_padding_of_r("record s at 0 like host\nu8 x at 0\nrecord r at 0 big size 2\nu8 a at 1")
 }
 
 test "spans may share padding, even up to the last address" {

@@ -1,7 +1,7 @@
 // The text that the commands print.
 import ./description { Processor }
 import ./lanes { line_size }
-import ./memory { Memory, PlacedField }
+import ./memory { Memory, PlacedField, PlacedRecord }
 import ./recipe { Access }
 import ./shuffle
 import ./steps { Place, Width }
@@ -33,7 +33,7 @@ fn counting_loads(route: Route) -> Text {
 pub fn layout(field: PlacedField, viewers: [Viewer]) -> Text {
   cells = field.cells.reversed().map(hex).join(" ")
   var text =
-    "{field.name}: {type_name(field)} declared at {hex(field.address)}, in memory at {cells}\n"
+    "{field.full_name}: {type_name(field)} declared at {hex(field.address)}, in memory at {cells}\n"
   name_width = longest_name(viewers)
   for viewer in viewers {
     for route in viewer.path.routes() {
@@ -74,7 +74,7 @@ fn bit_ranges(runs: [Run], width: Width) -> Text {
 
 // Shows how each processor reads and writes a field, whose value is called v.
 pub fn recipes(field: PlacedField, viewers: [Viewer], memory: Memory) -> Text {
-  var text = "{field.name}: {type_name(field)}\n"
+  var text = "{field.full_name}: {type_name(field)}\n"
   name_width = longest_name(viewers)
   for viewer in viewers {
     name = viewer.name.pad_end(name_width)
@@ -115,20 +115,19 @@ fn store_statement(access: Access) -> Text {
 fn load(access: Access) -> Text { "load{access.width.bits()}({hex(access.address)})" }
 
 // Shows how each processor reads and writes all of a record's fields together.
-pub fn transfers(fields: [PlacedField], viewers: [Viewer], memory: Memory) -> Text {
-  var text = "{fields[0].record}\n"
-  span = memory.spans.get(fields[0].record)
+pub fn transfers(record: PlacedRecord, viewers: [Viewer], memory: Memory) -> Text {
+  var text = "{record.name}\n"
   name_width = longest_name(viewers)
   for viewer in viewers {
     name = viewer.name.pad_end(name_width)
-    for each in transfer.plan(viewer.path, fields, span, :reading) {
-      text.add("  {name}  read   load{cargo(each, fields, has_padding: false)}\n")
+    for each in transfer.plan(viewer.path, record, :reading) {
+      text.add("  {name}  read   load{cargo(each, record, has_padding: false)}\n")
     }
 
-    for each in transfer.plan(viewer.path, fields, span, :writing) {
+    for each in transfer.plan(viewer.path, record, :writing) {
       comment = warning(each.spare_cells(viewer.path), memory)
-      has_padding = span is not none and each.has_padding()
-      text.add("  {name}  write  store{cargo(each, fields, has_padding)}{comment}\n")
+      has_padding = record.span is not none and each.has_padding()
+      text.add("  {name}  write  store{cargo(each, record, has_padding)}{comment}\n")
     }
   }
 
@@ -136,8 +135,8 @@ pub fn transfers(fields: [PlacedField], viewers: [Viewer], memory: Memory) -> Te
 }
 
 // What follows "load" or "store", as in "32(0x104)  speed, gear".
-fn cargo(access: Transfer, fields: [PlacedField], has_padding: Bool) -> Text {
-  var names = access.pieces.map(piece => fields[piece.field].own_name())
+fn cargo(access: Transfer, record: PlacedRecord, has_padding: Bool) -> Text {
+  var names = access.pieces.map(piece => record.fields[piece.field].name[..])
   if has_padding { names.push("(padding)") }
   "{access.width().bits()}({hex(access.address())})  {names.join(", ")}"
 }
@@ -148,7 +147,7 @@ pub fn warning(spare_cells: [u64], memory: Memory) -> Text {
   var neighbors = List<Str>()
   for cell in spare_cells.sorted() {
     neighbors.push_unique(
-      if memory.owner(cell) is some(field) { field.name } else { "unnamed bytes" }
+      if memory.field_at(cell) is some(field) { field.full_name } else { "unnamed bytes" }
     )
   }
 

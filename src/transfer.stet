@@ -1,6 +1,6 @@
 // Chooses the loads that read all of a record's fields together, and the stores that write them.
 import ./description { Span }
-import ./memory { Cells, PlacedField, are_distinct }
+import ./memory { Cells, PlacedField, PlacedRecord, are_distinct }
 import ./recipe { Access, Direction }
 import ./shuffle { ByteSet }
 import ./steps { Width }
@@ -112,39 +112,37 @@ pub fn Transfer.spare_cells(self, path: Wiring) -> List<u64> {
 // Returns a record's loads or stores, in the order in which they're made. A read takes the fewest
 // loads, and then the narrowest. A write carries the fields and the rest of any span. It touches
 // the fewest other bytes, and then takes the fewest stores.
-pub fn plan(
-  path: Wiring,
-  fields: [PlacedField],
-  span: Span?,
-  direction: Direction,
-) -> List<Transfer> {
+pub fn plan(path: Wiring, record: PlacedRecord, direction: Direction) -> List<Transfer> {
   proved require Width.all.any(width => path.allows(width))
 
-  claim every each in result { path.allows(each.width()) and each.is_wired_to(path, fields) }
-  claim every position, field in fields {
+  claim every each in result {
+    path.allows(each.width()) and each.is_wired_to(path, record.fields)
+  }
+
+  claim every position, field in record.fields {
     every byte in 0..field.cells.size { any_carries(result, position, byte) }
   }
 
-  claim every each in result { each.stays_in(path, fields, span) }
+  claim every each in result { each.stays_in(path, record.fields, record.span) }
   claim every cell: u64 {
-    if direction is :writing and is_in(span, cell) { any_covers(result, path, cell) }
+    if direction is :writing and is_in(record.span, cell) { any_covers(result, path, cell) }
   }
 
   // No other field's load is before the last field's, and no other field's store is after it.
   claim every later, second in result {
     every first in result[..later] {
       match direction {
-        :reading => first.has_last(fields) or not second.has_last(fields)
-        :writing => second.has_last(fields) or not first.has_last(fields)
+        :reading => first.has_last(record.fields) or not second.has_last(record.fields)
+        :writing => second.has_last(record.fields) or not first.has_last(record.fields)
       }
     }
   }
 
-  padded = if direction is :writing { span } else { none }
-  words = fields_by_word(fields, padded)
+  padded = if direction is :writing { record.span } else { none }
+  words = fields_by_word(record.fields, padded)
   var transfers = List<Transfer>()
   for word, positions in words {
-    invariant every position, field in fields {
+    invariant every position, field in record.fields {
       every byte, cell in field.cells {
         _rest.has(word_of(cell)) or any_carries(transfers, position, byte)
       }
@@ -156,10 +154,12 @@ pub fn plan(
       }
     }
 
-    transfers.append(plan_word(word, path, fields, positions, padded, direction))
+    transfers.append(plan_word(word, path, record.fields, positions, padded, direction))
   }
 
-  transfers.sort_by(each => (turn(each, fields, direction), each.address(), each.width().bytes))
+  transfers.sort_by(
+    each => (turn(each, record.fields, direction), each.address(), each.width().bytes)
+  )
   transfers
 }
 
@@ -170,19 +170,20 @@ fn turn(transfer: Transfer, fields: [PlacedField], direction: Direction) -> Int 
 
 // Fails if the processor's loads or stores would split the record's last field, since a reader
 // could then see half of it change.
-pub fn check_last(processor: Str, path: Wiring, fields: [PlacedField], span: Span?) {
+pub fn check_last(processor: Str, path: Wiring, record: PlacedRecord) {
   proved require Width.all.any(width => path.allows(width))
 
   claim fails == any direction in Direction.all {
-    plan(path, fields, span, direction).count(each => each.has_last(fields)) > 1
+    plan(path, record, direction).count(each => each.has_last(record.fields)) > 1
   }
 
-  last = fields.first_where(field => field.is_last) else return
+  last = record.fields.first_where(field => field.is_last) else return
   for direction in Direction.all {
-    count = plan(path, fields, span, direction).count(each => each.carries_last(fields))
+    count = plan(path, record, direction).count(each => each.carries_last(record.fields))
     if count > 1 {
       accesses = if direction is :reading { "loads" } else { "stores" }
-      message = "{last.name} is marked last, but {processor} would split it into {count} {accesses}"
+      message =
+        "{last.full_name} is marked last, but {processor} would split it into {count} {accesses}"
       fail Mistake { line_number: last.line_number, message }
     }
   }

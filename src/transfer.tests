@@ -4,8 +4,9 @@ import ./memory { Memory }
 import ./steps { Place, Step }
 import ./wiring { Route, Spot }
 
-fn placed(lines: Str) -> List<PlacedField> {
-  Memory.of(description.parse("record r at 0 little\n{lines}")).fields
+// Returns a record with these fields. `place` is the rest of its own line.
+fn placed(lines: Str, place: Str = "at 0 little") -> PlacedRecord {
+  Memory.of(description.parse("record r {place}\n{lines}")).records[0]
 }
 
 // Shows each transfer's width and address, and the positions of the fields that it carries.
@@ -18,66 +19,64 @@ fn outline(transfers: [Transfer]) -> Text {
 const any_width = Wiring.of_processor(:little, Width.all)
 
 test "neighboring fields share an access, and are listed in the description's order" {
-  fields = placed("u16 a at 2\nu8 b at 0\nu8 c at 1")
-  expect outline(plan(any_width, fields, none, each(Direction.all))) == "32@0[0, 1, 2]"
+  record = placed("u16 a at 2\nu8 b at 0\nu8 c at 1")
+  expect outline(plan(any_width, record, each(Direction.all))) == "32@0[0, 1, 2]"
 }
 
 test "a read takes in a gap to save a load, and a write doesn't" {
-  fields = placed("u8 a at 0\nu16 b at 6\nu16 c at 10")
-  expect outline(plan(any_width, fields, none, :reading)) == "64@0[0, 1] 16@10[2]"
-  expect outline(plan(any_width, fields, none, :writing)) == "8@0[0] 16@6[1] 16@10[2]"
+  record = placed("u8 a at 0\nu16 b at 6\nu16 c at 10")
+  expect outline(plan(any_width, record, :reading)) == "64@0[0, 1] 16@10[2]"
+  expect outline(plan(any_width, record, :writing)) == "8@0[0] 16@6[1] 16@10[2]"
 }
 
 test "a read takes the narrowest load, even if a wider one would need no swap" {
   var path = Wiring.of_processor(:big, [:bits16])
   path.allow(:bits32, Step.straight.at(:bits32))
-  expect outline(plan(path, placed("u16 a at 2"), none, :reading)) == "16@2[0]"
+  expect outline(plan(path, placed("u16 a at 2"), :reading)) == "16@2[0]"
 }
 
 test "accesses go by the processor's addresses, and the narrower is first at the same one" {
   var path = Wiring.of_processor(:little, [:bits32])
   path.allow(:bits8, Step.xor(8).at(:bits8))
-  fields = placed("u32 a at 0\nu8 b at 8\nu8 c at 7")
-  expect outline(plan(path, fields, none, :writing)) == "8@0[1] 32@0[0] 8@15[2]"
+  record = placed("u32 a at 0\nu8 b at 8\nu8 c at 7")
+  expect outline(plan(path, record, :writing)) == "8@0[1] 32@0[0] 8@15[2]"
 }
 
 test "the last field's load moves to the front and its store to the end, and the rest stay put" {
-  fields = placed("u8 a at 0\nu8 b at 8 last\nu8 c at 9\nu8 d at 16\nu8 e at 24")
-  expect outline(plan(any_width, fields, none, :reading)) == "16@8[1, 2] 8@0[0] 8@16[3] 8@24[4]"
-  expect outline(plan(any_width, fields, none, :writing)) == "8@0[0] 8@16[3] 8@24[4] 16@8[1, 2]"
+  record = placed("u8 a at 0\nu8 b at 8 last\nu8 c at 9\nu8 d at 16\nu8 e at 24")
+  expect outline(plan(any_width, record, :reading)) == "16@8[1, 2] 8@0[0] 8@16[3] 8@24[4]"
+  expect outline(plan(any_width, record, :writing)) == "8@0[0] 8@16[3] 8@24[4] 16@8[1, 2]"
 }
 
 test "a last field that only the stores would split is refused, unless its neighbors fill the gap" {
-  expect check_last("p", any_width, placed("u24 a at 0 last"), none) fails Mistake {
+  expect check_last("p", any_width, placed("u24 a at 0 last")) fails Mistake {
     line_number: 2,
     message: "r.a is marked last, but p would split it into 2 stores",
   }
 
-  check_last("p", any_width, placed("u24 a at 0 last\nu8 b at 3"), none)
-}
-
-fn span_of(first: Int, size: Int) -> Span {
-  Span { line_number: 1, first: u64(first), last: u64(first + size - 1) }
+  check_last("p", any_width, placed("u24 a at 0 last\nu8 b at 3"))
 }
 
 test "a write carries the padding too, before the last field, and a read doesn't" {
-  fields = placed("u8 a at 0\nu16 b at 10 last")
-  expect outline(plan(any_width, fields, span_of(0, 19), :reading)) == "16@10[1] 8@0[0]"
-  expect outline(plan(any_width, fields, span_of(0, 19), :writing))
-    == "64@0[0] 16@16[] 8@18[] 64@8[1]"
+  record = placed("u8 a at 0\nu16 b at 10 last", "at 0 little size 19")
+  expect outline(plan(any_width, record, :reading)) == "16@10[1] 8@0[0]"
+  expect outline(plan(any_width, record, :writing)) == "64@0[0] 16@16[] 8@18[] 64@8[1]"
 }
 
 test "padding can fill out the store of a last field that would otherwise be split" {
-  fields = placed("u24 a at 0 last")
-  expect check_last("p", any_width, fields, span_of(0, 3)) fails Mistake { line_number: 2, .. }
-  check_last("p", any_width, fields, span_of(0, 4))
+  field = "u24 a at 0 last"
+  expect check_last("p", any_width, placed(field, "at 0 little size 3")) fails Mistake {
+    line_number: 2,
+    ..,
+  }
+
+  check_last("p", any_width, placed(field, "at 0 little size 4"))
 }
 
 test "a span may end at the last address" {
-  fields = placed("u8 a at 0xfffffffffffffff7")
-  span = Span { line_number: 1, first: u64.max_value() - 8, last: u64.max_value() }
-  expect outline(plan(any_width, fields, span, :writing))
-    == "8@{span.first}[0] 64@{span.first + 1}[]"
+  first = u64.max_value() - 8
+  record = placed("u8 a at 0", "at {first} little size 9")
+  expect outline(plan(any_width, record, :writing)) == "8@{first}[0] 64@{first + 1}[]"
 }
 
 // The cells that an access touches, found from the path alone.
@@ -122,14 +121,14 @@ fn best_possible(path: Wiring, cells: [u64], direction: Direction) -> (Int, Int)
   best[best.size - 1] else panic("any one width reaches every byte")
 }
 
-fn expect_best(path: Wiring, fields: [PlacedField], direction: Direction, span: Span? = none) {
-  var cells = fields.flat_map(field => field.cells)
-  if direction is :writing and span is some(bounds) {
+fn expect_best(path: Wiring, record: PlacedRecord, direction: Direction) {
+  var cells = record.fields.flat_map(field => field.cells)
+  if direction is :writing and record.span is some(bounds) {
     for cell in bounds.first..=bounds.last { cells.push_unique(cell) }
   }
 
   var total = (0, 0), carried = List<u64>()
-  for transfer in plan(path, fields, span, direction) {
+  for transfer in plan(path, record, direction) {
     route = path.route(transfer.width()) else panic("the path doesn't allow the width")
     reached = touched(route, transfer.address())
     (first, second) = score(reached, cells, direction)
@@ -162,10 +161,8 @@ test "no set of accesses does better, for a span of up to 9 bytes at any offset 
     path = Wiring.of_processor(:big, Width.all.filter(width => (allowed >> Int(width)) & 1 == 1))
     for first in 8..16 {
       for size in 1..=9 {
-        fields = placed("u8 a at {first + size / 2}")
-        for direction in Direction.all {
-          expect_best(path, fields, direction, span_of(first, size))
-        }
+        record = placed("u8 a at {size / 2}", "at {first} little size {size}")
+        for direction in Direction.all { expect_best(path, record, direction) }
       }
     }
   }

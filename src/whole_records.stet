@@ -1,15 +1,6 @@
 // What the hardware does when it runs a whole read or write, and the proof that records read back.
 part of machine
 
-// The record's fields share no byte.
-spec fn are_apart(fields: [PlacedField]) -> Bool {
-  every a, first in fields {
-    every b, second in fields {
-      a == b or every cell in first.cells { not second.cells.has(cell) }
-    }
-  }
-}
-
 // The value of the pieces' `TERMS(record->member)`, joined by `|`.
 spec fn packed(pieces: [Piece], values: [u64]) -> u64 {
   last = pieces.last() else return 0
@@ -30,33 +21,27 @@ spec fn Ram.after_transfers(self, path: Wiring, stores: [Transfer], values: [u64
 
 // A whole write puts each value's bytes in its field's cells, and leaves every byte alone that's
 // neither a field's nor in the span.
-pub proof fn writes_only_its_record(
-  ram: Ram,
-  writer: Viewer,
-  fields: [PlacedField],
-  span: Span?,
-  values: [u64],
-) {
-  require are_apart(fields), values.size == fields.size
+pub proof fn writes_only_its_record(ram: Ram, writer: Viewer, record: PlacedRecord, values: [u64]) {
+  require values.size == record.fields.size
 
-  claim if transfer.plan(writer.path, fields, span, :writing) returns stores {
-    every position, field in fields {
+  claim if transfer.plan(writer.path, record, :writing) returns stores {
+    every position, field in record.fields {
       every byte, cell in field.cells {
         ram.after_transfers(writer.path, stores, values).at(cell) == byte_of(values[position], byte)
       }
     }
   }
 
-  claim if transfer.plan(writer.path, fields, span, :writing) returns stores {
+  claim if transfer.plan(writer.path, record, :writing) returns stores {
     every cell: u64 {
-      (any field in fields { field.cells.has(cell) })
-        or (span is some(bounds) and bounds.first <= cell <= bounds.last)
+      (any field in record.fields { field.cells.has(cell) })
+        or (record.span is some(bounds) and bounds.first <= cell <= bounds.last)
         or ram.after_transfers(writer.path, stores, values).at(cell) == ram.at(cell)
     }
   }
 
-  if transfer.plan(writer.path, fields, span, :writing) returns stores {
-    transfers_scatter(ram, writer.path, stores, fields, span, values)
+  if transfer.plan(writer.path, record, :writing) returns stores {
+    transfers_scatter(ram, writer.path, stores, record.fields, record.span, values)
   }
 }
 
@@ -64,20 +49,20 @@ pub proof fn writes_only_its_record(
 pub proof fn padding_is_zeroed(
   ram: Ram,
   writer: Viewer,
-  fields: [PlacedField],
-  span: Span,
+  record: PlacedRecord,
   values: [u64],
   cell: u64,
 ) {
-  require are_apart(fields), values.size == fields.size
-  require span.first <= cell <= span.last, every field in fields { not field.cells.has(cell) }
+  require values.size == record.fields.size
+  require record.span is some(bounds) and bounds.first <= cell <= bounds.last
+  require every field in record.fields { not field.cells.has(cell) }
 
-  claim if transfer.plan(writer.path, fields, span, :writing) returns stores {
+  claim if transfer.plan(writer.path, record, :writing) returns stores {
     ram.after_transfers(writer.path, stores, values).at(cell) == 0
   }
 
-  if transfer.plan(writer.path, fields, span, :writing) returns stores {
-    transfers_scatter(ram, writer.path, stores, fields, span, values)
+  if transfer.plan(writer.path, record, :writing) returns stores {
+    transfers_scatter(ram, writer.path, stores, record.fields, record.span, values)
   }
 }
 
@@ -86,32 +71,23 @@ pub proof fn other_records_survive(
   ram: Ram,
   writer: Viewer,
   placed: Memory,
-  record: Str,
-  fields: [PlacedField],
+  record: PlacedRecord,
   values: [u64],
-  other: PlacedField,
+  other: PlacedRecord,
 ) {
-  require are_apart(fields), values.size == fields.size
-  require every field in fields { placed.fields.has(field) and field.record == record }
-  require placed.fields.has(other), other.record != record
+  require placed.records.has(record), values.size == record.fields.size
+  require placed.records.has(other), other.name != record.name
 
   claim if placed.check_padding(record) returns _
-      and transfer.plan(writer.path, fields, placed.spans.get(record), :writing) returns stores {
-    every cell in other.cells {
-      ram.after_transfers(writer.path, stores, values).at(cell) == ram.at(cell)
+      and transfer.plan(writer.path, record, :writing) returns stores {
+    every field in other.fields {
+      every cell in field.cells {
+        ram.after_transfers(writer.path, stores, values).at(cell) == ram.at(cell)
+      }
     }
   }
 
-  writes_only_its_record(ram, writer, fields, placed.spans.get(record), values)
-}
-
-// So any of the records that are placed in memory may be written.
-pub proof fn records_are_apart(placed: Memory) {
-  claim if placed.records() returns records {
-    every fields in records { are_apart(fields) }
-  }
-
-  if placed.records() returns records { parts_are_apart(placed.fields, records) }
+  writes_only_its_record(ram, writer, record, values)
 }
 
 // The value of one field's `TERMS(loadN(ADDRESS))`, for those of the pieces that are that field's.
@@ -128,23 +104,18 @@ spec fn Ram.gathered(self, views: [Ram], path: Wiring, loads: [Transfer], field:
 }
 
 // A whole read gives each member just what that field's own recipe would.
-pub proof fn reads_each_field(
-  ram: Ram,
-  reader: Viewer,
-  fields: [PlacedField],
-  span: Span?,
-  position: Size,
-) {
-  require position < fields.size
+pub proof fn reads_each_field(ram: Ram, reader: Viewer, record: PlacedRecord, position: Size) {
+  require position < record.fields.size
 
-  spec alone = ram.after_loads(reader.path, for_field(reader.path, fields[position], :reading))
-  claim if transfer.plan(reader.path, fields, span, :reading) returns loads {
+  spec alone =
+    ram.after_loads(reader.path, for_field(reader.path, record.fields[position], :reading))
+  claim if transfer.plan(reader.path, record, :reading) returns loads {
     ram.gathered([], reader.path, loads, position) == alone
   }
 
-  if transfer.plan(reader.path, fields, span, :reading) returns loads {
-    transfers_gather(ram, [], reader.path, loads, fields, position, ram)
-    reads_its_field(ram, reader, fields[position])
+  if transfer.plan(reader.path, record, :reading) returns loads {
+    transfers_gather(ram, [], reader.path, loads, record.fields, position, ram)
+    reads_its_field(ram, reader, record.fields[position])
     same_bytes_are_equal(ram.gathered([], reader.path, loads, position), alone)
   }
 }
@@ -155,31 +126,30 @@ pub proof fn record_reads_back(
   ram: Ram,
   writer: Viewer,
   reader: Viewer,
-  fields: [PlacedField],
-  span: Span?,
+  record: PlacedRecord,
   values: [u64],
   position: Size,
 ) {
-  require are_apart(fields), values.size == fields.size, position < fields.size
+  require values.size == record.fields.size, position < record.fields.size
 
-  spec cells = fields[position].cells
+  spec cells = record.fields[position].cells
   spec wanted = low_bytes(values[position], cells.size)
-  claim if transfer.plan(writer.path, fields, span, :writing) returns stores
-      and transfer.plan(reader.path, fields, span, :reading) returns loads
-      and for_field(reader.path, fields[position], :reading) returns own_loads {
+  claim if transfer.plan(writer.path, record, :writing) returns stores
+      and transfer.plan(reader.path, record, :reading) returns loads
+      and for_field(reader.path, record.fields[position], :reading) returns own_loads {
     after = ram.after_transfers(writer.path, stores, values)
     after.gathered([], reader.path, loads, position) == wanted
       and after.after_loads(reader.path, own_loads) == wanted
   }
 
-  if transfer.plan(writer.path, fields, span, :writing) returns stores {
+  if transfer.plan(writer.path, record, :writing) returns stores {
     after = ram.after_transfers(writer.path, stores, values)
-    writes_only_its_record(ram, writer, fields, span, values)
-    reads_its_field(after, reader, fields[position])
-    reads_each_field(after, reader, fields, span, position)
+    writes_only_its_record(ram, writer, record, values)
+    reads_its_field(after, reader, record.fields[position])
+    reads_each_field(after, reader, record, position)
     bytes_of_low(values[position], cells.size)
     same_bytes_are_equal(
-      after.after_loads(reader.path, for_field(reader.path, fields[position], :reading)),
+      after.after_loads(reader.path, for_field(reader.path, record.fields[position], :reading)),
       wanted,
     )
   }
@@ -187,18 +157,18 @@ pub proof fn record_reads_back(
 
 // If a record is accepted, its last field's own recipes are one store and one load. So nobody can
 // see half of it change, whether they use the whole record or just that field.
-pub proof fn last_is_never_torn(viewer: Viewer, fields: [PlacedField], span: Span?, last: Size) {
-  require last < fields.size, fields[last].is_last
+pub proof fn last_is_never_torn(viewer: Viewer, record: PlacedRecord, last: Size) {
+  require last < record.fields.size, record.fields[last].is_last
 
-  claim if transfer.check_last(viewer.name, viewer.path, fields, span) returns _
-      and transfer.plan(viewer.path, fields, span, :reading) returns _ {
-    for_field(viewer.path, fields[last], :writing).size == 1
-      and for_field(viewer.path, fields[last], :reading).size == 1
+  claim if transfer.check_last(viewer.name, viewer.path, record) returns _
+      and transfer.plan(viewer.path, record, :reading) returns _ {
+    for_field(viewer.path, record.fields[last], :writing).size == 1
+      and for_field(viewer.path, record.fields[last], :reading).size == 1
   }
 
-  if transfer.check_last(viewer.name, viewer.path, fields, span) returns _
-      and transfer.plan(viewer.path, fields, span, :reading) returns loads {
-    last_fits_one_access(viewer.path, loads, fields, last)
+  if transfer.check_last(viewer.name, viewer.path, record) returns _
+      and transfer.plan(viewer.path, record, :reading) returns loads {
+    last_fits_one_access(viewer.path, loads, record.fields, last)
   }
 }
 
@@ -223,50 +193,49 @@ pub proof fn last_brings_the_rest(
   ram: Ram,
   writer: Viewer,
   reader: Viewer,
-  fields: [PlacedField],
-  span: Span?,
+  record: PlacedRecord,
   values: [u64],
   views: [Ram],
   made: [Size],
   last: Size,
   position: Size,
 ) {
-  require are_apart(fields), values.size == fields.size, position < fields.size
-  require last < fields.size, fields[last].is_last
+  require values.size == record.fields.size, position < record.fields.size
+  require last < record.fields.size, record.fields[last].is_last
 
-  claim if transfer.check_last(writer.name, writer.path, fields, span) returns _
-      and transfer.check_last(reader.name, reader.path, fields, span) returns _
-      and transfer.plan(writer.path, fields, span, :writing) returns stores
-      and transfer.plan(reader.path, fields, span, :reading) returns loads
+  claim if transfer.check_last(writer.name, writer.path, record) returns _
+      and transfer.check_last(reader.name, reader.path, record) returns _
+      and transfer.plan(writer.path, record, :writing) returns stores
+      and transfer.plan(reader.path, record, :reading) returns loads
       and views.size == loads.size
       and ram.passes_through(views, made, writer.path, stores, values) {
     ram.gathered(views, reader.path, loads, last) == ram.gathered([], reader.path, loads, last)
       or ram.gathered(views, reader.path, loads, position)
-        == low_bytes(values[position], fields[position].cells.size)
+        == low_bytes(values[position], record.fields[position].cells.size)
   }
 
-  if transfer.check_last(writer.name, writer.path, fields, span) returns _
-      and transfer.check_last(reader.name, reader.path, fields, span) returns _
-      and transfer.plan(writer.path, fields, span, :writing) returns stores
-      and transfer.plan(reader.path, fields, span, :reading) returns loads
+  if transfer.check_last(writer.name, writer.path, record) returns _
+      and transfer.check_last(reader.name, reader.path, record) returns _
+      and transfer.plan(writer.path, record, :writing) returns stores
+      and transfer.plan(reader.path, record, :reading) returns loads
       and views.size == loads.size
       and ram.passes_through(views, made, writer.path, stores, values) {
     if made[0] == stores.size {
       after = ram.after_transfers(writer.path, stores, values)
-      writes_only_its_record(ram, writer, fields, span, values)
-      transfers_gather(ram, views, reader.path, loads, fields, position, after)
-      bytes_of_low(values[position], fields[position].cells.size)
+      writes_only_its_record(ram, writer, record, values)
+      transfers_gather(ram, views, reader.path, loads, record.fields, position, after)
+      bytes_of_low(values[position], record.fields[position].cells.size)
       same_bytes_are_equal(
         ram.gathered(views, reader.path, loads, position),
-        low_bytes(values[position], fields[position].cells.size),
+        low_bytes(values[position], record.fields[position].cells.size),
       )
     } else {
-      prove every at in 0..made[0] { not stores[at].has_last(fields) } by {
-        counts_both(stores, fields, at, stores.size - 1)
+      prove every at in 0..made[0] { not stores[at].has_last(record.fields) } by {
+        counts_both(stores, record.fields, at, stores.size - 1)
       }
 
-      prove every at in 1..loads.size { not loads[at].has_last(fields) } by {
-        counts_both(loads, fields, 0, at)
+      prove every at in 1..loads.size { not loads[at].has_last(record.fields) } by {
+        counts_both(loads, record.fields, 0, at)
       }
 
       early_read_sees_no_change(
@@ -276,8 +245,8 @@ pub proof fn last_brings_the_rest(
         stores[..made[0]],
         reader.path,
         loads,
-        fields,
-        span,
+        record.fields,
+        record.span,
         values,
         last,
       )

@@ -234,18 +234,6 @@ proof fn transfers_scatter(
   }
 }
 
-proof fn parts_are_apart(whole: [PlacedField], parts: [[PlacedField]]) {
-  require are_apart(whole), identical(parts.flat_map(part => part), whole)
-
-  claim every part in parts { are_apart(part) }
-
-  if parts.last() is some(last) {
-    earlier = parts[..parts.size - 1]
-    start = earlier.flat_map(part => part)
-    parts_are_apart(start, earlier)
-  }
-}
-
 proof fn pieces_gather(
   ram: Ram,
   path: Wiring,
