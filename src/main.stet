@@ -124,8 +124,8 @@ fn identify(captured: Capture) -> u8 {
     :no_match => say(1, "none of the candidates explains the capture")
     :one_match => 0
     :all_alike => say(0, "these wirings all move bytes alike, so no capture can tell them apart")
-    :differ_in_width(width) => say(0, "only some of these allow {width.bits()}-bit accesses")
-    :differ_in_load(width, offset) => say(
+    :differ(:in_width(width)) => say(0, "only some of these allow {width.bits()}-bit accesses")
+    :differ(:in_load(width, offset)) => say(
       0,
       "to rule some out, capture a load{width.bits()} at offset {offset} of 16 different bytes",
     )
