@@ -71,6 +71,7 @@ pub spec fn Processor.has_path(self, choices: [Size], path: Wiring) -> Bool {
 }
 
 // Composes the processor's path to memory, with the candidate at each stage that `choices` gives.
+// This is the plain way. `identify` has faster ones, and its tests use this as their model.
 pub fn Processor.path_with(self, choices: [Size]) -> Wiring {
   require choices.size == @stages.size
 

@@ -5,10 +5,10 @@ import system
 import ./ambiguity
 import ./c_names
 import ./capture { Capture }
-import ./composer { Composer }
 import ./description { Description }
 import ./header
 import ./memory { Memory, PlacedRecord }
+import ./path_cache { PathCache }
 import ./report
 import ./search
 import ./short_path { ShortPath }
@@ -114,9 +114,9 @@ fn Selection.check_c_names(self) {
 
 fn identify(captured: Capture) -> u8 {
   path = ShortPath.of(captured.processor)
-  var matches = ambiguity.Matches.new(), composer = Composer.of(path.short)
+  var matches = ambiguity.Matches.new(), paths = PathCache.of(path.short)
   io.with_stdout(add => search.each_match(path.short, captured.evidence, choices => {
-    matches.add(composer.path_with(choices))
+    matches.add(paths.path_with(choices))
     add(report.choice(path.whole, path.expand(choices)))
   }))
 

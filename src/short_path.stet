@@ -34,22 +34,23 @@ pub fn ShortPath.of(whole: Processor) -> ShortPath {
     invariant stages.size == index
       and every done, merged in stages { are_merged(merged, whole, positions, done) }
 
-    known = compose(whole, at + 1, positions.get(index + 1) else whole.stages.size)
+    known = known_run(whole, at + 1, positions.get(index + 1) else whole.stages.size)
     stages.push(whole.stages[at].map(each => Bridge { ..each, wiring: each.wiring.then(known) }))
   }
 
-  wiring = whole.wiring.then(compose(whole, 0, positions.first() else whole.stages.size))
+  wiring = whole.wiring.then(known_run(whole, 0, positions.first() else whole.stages.size))
   short = Processor { name: whole.name, line_number: whole.line_number, wiring, stages }
   ShortPath { whole, short, positions }
 }
 
-// Composes the known bridges of the stages in `from..to`.
-fn compose(whole: Processor, from: Size, to: Size) -> Wiring {
+// Composes the known bridges of the stages in `from..to`. It leaves out what comes before them, so
+// that one run can be joined to each candidate of a stage.
+fn known_run(whole: Processor, from: Size, to: Size) -> Wiring {
   require from <= to <= whole.stages.size
 
   claim takes_run(result, whole, from, to)
 
-  var run = Wiring.of_processor(:little, Width.all)
+  var run = Wiring.straight()
   for at in from..to { run = run.then(whole.stages[at][0].wiring) }
 
   run

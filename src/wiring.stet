@@ -10,6 +10,15 @@ pub type Wiring { by_width: [Permutation?; 4] }
 // Allows no width at all.
 pub fn Wiring.new() -> Wiring { Wiring { by_width: [none; 4] } }
 
+// Allows every width and moves no byte, so composing it with another wiring gives that one.
+pub fn Wiring.straight() -> Wiring {
+  claim every width: Width {
+    every lane: Lane { result.exit(width, lane) == lane }
+  }
+
+  Wiring { by_width: [Permutation.straight(); 4] }
+}
+
 // A processor is the first stage of its path. The byte at place p of a value at address a enters
 // on the lane of a + p, so a big-endian processor reverses each access.
 pub fn Wiring.of_processor(order: ByteOrder, widths: [Width]) -> Wiring {

@@ -1,11 +1,11 @@
-// Composes the paths of one match after another. Each mostly begins like the one before it, so only
-// the stages from the first change are composed again.
+// A faster Processor.path_with, for one match after another. Each mostly begins like the one before
+// it, so only the stages from the first change are composed again.
 import ./description { Processor }
 import ./lanes { Lane }
 import ./steps { Width }
 import ./wiring { Wiring }
 
-pub type Composer {
+pub type PathCache {
   pub readonly processor: Processor,
   choices: List<Size> = [],  // the previous ones
   prefixes: List<Wiring>,    // the path as far as each of those, and then through them all
@@ -22,13 +22,13 @@ spec fn is_prefix(path: Wiring, processor: Processor, choices: [Size], count: In
   }
 }
 
-pub fn Composer.of(processor: Processor) -> Composer {
+pub fn PathCache.of(processor: Processor) -> PathCache {
   claim result.processor == processor
 
-  Composer { processor, prefixes: [processor.wiring] }
+  PathCache { processor, prefixes: [processor.wiring] }
 }
 
-pub fn Composer.path_with(edit self, choices: [Size]) -> Wiring {
+pub fn PathCache.path_with(edit self, choices: [Size]) -> Wiring {
   require choices.size == @processor.stages.size
 
   claim @processor == old @processor and @processor.has_path(choices, result)
