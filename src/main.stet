@@ -2,16 +2,14 @@
 import cli
 import io
 import system
-import ./ambiguity
+import ./ambiguity { Verdict }
 import ./c_names
 import ./capture { Capture }
 import ./description { Description }
 import ./header
+import ./identify
 import ./memory { Memory, PlacedRecord }
-import ./path_cache { PathCache }
 import ./report
-import ./search
-import ./short_path { ShortPath }
 import ./syntax
 import ./transfer
 import ./viewer { Viewer }
@@ -112,24 +110,16 @@ fn Selection.check_c_names(self) {
   for record in @records() { declared.add_record(record) }
 }
 
-fn identify(captured: Capture) -> u8 {
-  path = ShortPath.of(captured.processor)
-  var matches = ambiguity.Matches.new(), paths = PathCache.of(path.short)
-  io.with_stdout(add => search.each_match(path.short, captured.evidence, choices => {
-    matches.add(paths.path_with(choices))
-    add(report.choice(path.whole, path.expand(choices)))
-  }))
+// Returns the exit code.
+fn print_wirings(captured: Capture) -> u8 {
+  var verdict = Verdict.no_match
+  io.with_stdout(add => {
+    verdict =
+      identify.each_wiring(captured, choices => add(report.choice(captured.processor, choices)))
+  })
 
-  match matches.verdict() {
-    :no_match => say(1, "none of the candidates explains the capture")
-    :one_match => 0
-    :all_alike => say(0, "these wirings all move bytes alike, so no capture can tell them apart")
-    :differ(:in_width(width)) => say(0, "only some of these allow {width.bits()}-bit accesses")
-    :differ(:in_load(width, offset)) => say(
-      0,
-      "to rule some out, capture a load{width.bits()} at offset {offset} of 16 different bytes",
-    )
-  }
+  exit_code: u8 = if verdict is :no_match { 1 } else { 0 }
+  if report.advice(verdict) is some(message) { say(exit_code, message) } else { exit_code }
 }
 
 // Prints a message on standard error, and returns the exit code.
@@ -193,7 +183,7 @@ fn run(command: Command) -> u8 {
     }
     :identify(unit_file, capture_file) => {
       unit = with_file(unit_file, text => description.parse(text))
-      return identify(with_file(capture_file, text => capture.parse(text, unit)))
+      return print_wirings(with_file(capture_file, text => capture.parse(text, unit)))
     }
   }
 

@@ -1,4 +1,5 @@
 // The text that the commands print.
+import ./ambiguity { Verdict }
 import ./description { Processor }
 import ./lanes { line_size }
 import ./memory { Memory, PlacedField, PlacedRecord }
@@ -160,6 +161,18 @@ pub fn choice(processor: Processor, choices: [Size]) -> Text {
   var text = "{processor.name} via"
   for stage, chosen in choices { text.add(" {processor.stages[stage][chosen].name}") }
   text + "\n"
+}
+
+// What `identify` says after its list, if anything.
+pub fn advice(verdict: Verdict) -> Text? {
+  match verdict {
+    :no_match => "none of the candidates explains the capture"
+    :one_match => none
+    :all_alike => "these wirings all move bytes alike, so no capture can tell them apart"
+    :differ(:in_width(width)) => "only some of these allow {width.bits()}-bit accesses"
+    :differ(:in_load(width, offset)) =>
+      "to rule some out, capture a load{width.bits()} at offset {offset} of 16 different bytes"
+  }
 }
 
 fn longest_name(viewers: [Viewer]) -> Size { viewers.map(viewer => viewer.name.size).max() else 0 }
