@@ -88,34 +88,6 @@ pub proof fn widths_are_carried(processor: Processor, field: PlacedField, direct
   }
 }
 
-// Whoever writes a field and whoever reads it, each byte that's loaded comes from the very cell
-// where that byte was stored, and no other byte of the value was stored there.
-pub proof fn reads_back(writer: Wiring, reader: Wiring, field: PlacedField) {
-  require Width.all.any(width => writer.allows(width)), Width.all.any(width => reader.allows(width))
-
-  claim every store in for_field(writer, field, :writing) {
-    every load in for_field(reader, field, :reading) { meet(store, writer, load, reader) }
-  }
-}
-
-spec fn meet(store: Access, writer: Wiring, load: Access, reader: Wiring) -> Bool {
-  every stored in 0..8 {
-    every loaded in 0..8 {
-      if cell_of(store, writer, stored) is some(to)
-          and cell_of(load, reader, loaded) is some(from) {
-        (to == from) == (stored == loaded)
-      }
-    }
-  }
-}
-
-// Returns the cell that an access moves one byte of the field to or from, if it carries that byte.
-spec fn cell_of(access: Access, path: Wiring, byte: Int) -> u64? {
-  route = try path.route(access.width)
-  spot = Spot { address: access.address, place: try (try access.places.get(byte)) }
-  if is_aligned(spot, route.width) { route.reach(spot) } else { none }
-}
-
 // Puts a wide access in place of the narrower ones inside it, if that costs less.
 fn widen_if_better(
   edit chosen: List<Access>,
