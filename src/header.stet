@@ -5,7 +5,8 @@
 import fnv
 import ./c_names
 import ./memory { Memory, PlacedField, PlacedRecord }
-import ./recipe { Direction }
+import ./planner { Direction }
+import ./recipe
 import ./report { hex }
 import ./shuffle
 import ./steps { ByteCount, Width }

@@ -2,7 +2,8 @@
 // Nothing here is built into the program.
 import ./description { Span }
 import ./memory { Cells, Memory, PlacedField, PlacedRecord, are_apart, are_distinct }
-import ./recipe { Access, carry_all, for_field, is_wired_to }
+import ./planner { Access, carry_all, is_wired_to }
+import ./recipe { for_field }
 import ./shuffle { ByteSet, mask_of, value_of }
 import ./steps { Place }
 import ./transfer { Piece, Transfer, any_carries, any_covers, covers, is_padding }

@@ -4,7 +4,7 @@ import ./steps { Place, Width }
 import ./syntax { Mistake }
 import ./wiring { ByteOrder, Spot, Wiring }
 
-// The address in memory of each byte of a field, least significant first.
+// The address in memory of each byte of a value, least significant first.
 pub type Cells = List<u64> where 1 <= it.size <= 8
 
 pub spec fn are_distinct(cells: [u64]) -> Bool {

@@ -3,7 +3,8 @@ import ./ambiguity { Verdict }
 import ./description { Processor }
 import ./lanes { line_size }
 import ./memory { Memory, PlacedField, PlacedRecord }
-import ./recipe { Access }
+import ./planner { Access }
+import ./recipe
 import ./shuffle
 import ./steps { Place, Width }
 import ./transfer { Transfer }

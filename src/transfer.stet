@@ -1,7 +1,7 @@
 // Chooses the loads that read all of a record's fields together, and the stores that write them.
 import ./description { Span }
 import ./memory { Cells, PlacedField, PlacedRecord, are_distinct }
-import ./recipe { Access, Direction }
+import ./planner { Access, Direction }
 import ./shuffle { ByteSet }
 import ./steps { Width }
 import ./syntax { Mistake }
@@ -24,7 +24,7 @@ pub spec fn Transfer.is_wired_to(self, path: Wiring, fields: [PlacedField]) -> B
     piece.field < fields.size
       and piece.access.width == @width()
       and piece.access.address == @address()
-      and recipe.is_wired_to(piece.access, path, fields[piece.field].cells)
+      and planner.is_wired_to(piece.access, path, fields[piece.field].cells)
   }
 }
 
@@ -194,7 +194,7 @@ const word_size = 8
 
 fn word_of(cell: u64) -> u64 { cell - cell % word_size }
 
-// No access reaches two words, so the record's bytes in each are planned as if they were a field.
+// No access reaches two words, so the record's bytes in each are planned as one value.
 fn plan_word(
   word: u64,
   path: Wiring,
@@ -225,7 +225,7 @@ fn plan_word(
   }
 
   cells = cells_in(word, fields, positions, span)
-  accesses = recipe.plan(path, cells, direction, tie_break: :narrowest)
+  accesses = planner.plan(path, cells, direction, tie_break: :narrowest)
   prove every index, cell in cells {
     every access in accesses {
       if access.places[index] is not none {
@@ -332,7 +332,7 @@ fn share_out(access: Access, path: Wiring, fields: [PlacedField], positions: [Si
 
     cells = fields[field].cells
     if cells.find_where(cell => route.locate(cell).address == access.address) is some(byte) {
-      pieces.push(Piece { field, access: recipe.access_to(route, cells, byte) })
+      pieces.push(Piece { field, access: planner.access_to(route, cells, byte) })
     }
   }
 

@@ -331,7 +331,7 @@ proof fn last_fits_one_access(path: Wiring, loads: [Transfer], fields: [PlacedFi
   require every byte in 0..fields[last].cells.size { any_carries(loads, last, byte) }
   require loads.count(each => each.has_last(fields)) <= 1
 
-  claim recipe.fit_one_access(fields[last].cells, path.routes())
+  claim planner.fit_one_access(fields[last].cells, path.routes())
 
   cells = fields[last].cells
   prove any_carries(loads, last, 0)
@@ -355,7 +355,7 @@ proof fn last_fits_one_access(path: Wiring, loads: [Transfer], fields: [PlacedFi
       }
     }
 
-    prove recipe.are_together(cells, route)
+    prove planner.are_together(cells, route)
     prove path.routes().has(route)
   }
 }

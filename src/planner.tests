@@ -1,7 +1,7 @@
 import random
 import ./steps { ByteCount, Step }
 
-// Shows a recipe as the width and address of each access.
+// Shows a plan as the width and address of each access.
 fn outline(widths: [Width], cells: Cells, direction: Direction) -> Text {
   accesses = plan(Wiring.of_processor(:little, widths), cells, direction)
   accesses.map(access => "{access.width.bits()}@{access.address}").join(" ")
@@ -26,7 +26,7 @@ test "a field may cross from one line to the next" {
   expect outline([:bits64], [15, 16], each(Direction.all)) == "64@8 64@16"
 }
 
-// What a recipe costs: the bytes outside the field that it stores, and then its accesses.
+// What a plan costs: the bytes outside the field that it stores, and then its accesses.
 type Score = (Int, Int)
 
 // The cells that an access touches, found from the path alone.
