@@ -85,7 +85,7 @@ pub fn record(placed: PlacedRecord, viewer: Viewer, memory: Memory) -> Text {
 
 fn getter(record_name: Str, field: PlacedField, viewer: Viewer) -> Text {
   kind = type_for(field.cells.size)
-  statements = loads(recipe_for(field, viewer, :reading), [field], _ => "lanes_value")
+  statements = loads(recipe_as_transfers(field, viewer, :reading), [field], _ => "lanes_value")
   function(
     "{kind} {c_names.getter(record_name, field.name)}(void)",
     "  {kind} lanes_value;\n{statements}  return lanes_value;\n",
@@ -95,12 +95,12 @@ fn getter(record_name: Str, field: PlacedField, viewer: Viewer) -> Text {
 fn setter(record_name: Str, field: PlacedField, viewer: Viewer, memory: Memory) -> Text {
   function(
     "void {c_names.setter(record_name, field.name)}(uint64_t lanes_value)",
-    stores(recipe_for(field, viewer, :writing), viewer, memory, _ => "lanes_value"),
+    stores(recipe_as_transfers(field, viewer, :writing), viewer, memory, _ => "lanes_value"),
   )
 }
 
 // A field's recipe, as the transfers of a record that has only that field.
-fn recipe_for(field: PlacedField, viewer: Viewer, direction: Direction) -> List<Transfer> {
+fn recipe_as_transfers(field: PlacedField, viewer: Viewer, direction: Direction) -> List<Transfer> {
   accesses = recipe.for_field(viewer.path, field, direction)
   accesses.map(access => Transfer { access, pieces: [Piece { field: 0, access }] })
 }
@@ -147,22 +147,22 @@ fn stores(transfers: [Transfer], viewer: Viewer, memory: Memory, source: fn(Size
 }
 
 // Padding is neither kept nor filled, so it's stored as zero.
-fn store(access: Transfer, viewer: Viewer, memory: Memory, source: fn(Size) -> Text) -> Text {
+fn store(transfer: Transfer, viewer: Viewer, memory: Memory, source: fn(Size) -> Text) -> Text {
   var text = ""
-  spare = access.spare_bytes()
+  spare = transfer.spare_bytes()
   if spare != 0 {
-    text.add("{load(access)}  lanes_bits &= {hex(shuffle.mask_of(spare))};\n")
-  } else if access.pieces.is_empty() {
+    text.add("{load(transfer)}  lanes_bits &= {hex(shuffle.mask_of(spare))};\n")
+  } else if transfer.pieces.is_empty() {
     text.add("  lanes_bits = 0;\n")
   }
 
-  for index, piece in access.pieces {
+  for index, piece in transfer.pieces {
     assign = if spare == 0 and index == 0 { "=" } else { "|=" }
     text.add("  lanes_bits {assign} {expression(piece, :writing, source(piece.field))};\n")
   }
 
-  comment = report.warning(access.spare_cells(viewer.path), memory)
-  text + "  {store_call(access.width(), hex(access.address()))};{comment}\n"
+  comment = report.warning(transfer.spare_cells(viewer.path), memory)
+  text + "  {store_call(transfer.width(), hex(transfer.address()))};{comment}\n"
 }
 
 // A loop adds an offset to a constant, and a small processor may do that in as few as 16 bits. So
@@ -208,8 +208,8 @@ fn store_call(width: Width, address: Str) -> Text {
   "store{width.bits()}({address}, ({type_for(width.bytes)})lanes_bits)"
 }
 
-fn load(access: Transfer) -> Text {
-  "  lanes_bits = load{access.width().bits()}({hex(access.address())});\n"
+fn load(transfer: Transfer) -> Text {
+  "  lanes_bits = load{transfer.width().bits()}({hex(transfer.address())});\n"
 }
 
 fn expression(piece: Piece, direction: Direction, source: Str) -> Text {

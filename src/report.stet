@@ -128,6 +128,8 @@ pub fn transfers(record: PlacedRecord, viewers: [Viewer], memory: Memory) -> Tex
 
     for each in transfer.plan(viewer.path, record, :writing) {
       comment = warning(each.spare_cells(viewer.path), memory)
+
+      // Only a record with a span has padding, and testing for that saves looking at each store.
       has_padding = record.span is not none and each.has_padding()
       text.add("  {name}  write  store{cargo(each, record, has_padding)}{comment}\n")
     }
@@ -137,10 +139,10 @@ pub fn transfers(record: PlacedRecord, viewers: [Viewer], memory: Memory) -> Tex
 }
 
 // What follows "load" or "store", as in "32(0x104)  speed, gear".
-fn cargo(access: Transfer, record: PlacedRecord, has_padding: Bool) -> Text {
-  var names = access.pieces.map(piece => record.fields[piece.field].name[..])
+fn cargo(transfer: Transfer, record: PlacedRecord, has_padding: Bool) -> Text {
+  var names = transfer.pieces.map(piece => record.fields[piece.field].name[..])
   if has_padding { names.push("(padding)") }
-  "{access.width().bits()}({hex(access.address())})  {names.join(", ")}"
+  "{transfer.width().bits()}({hex(transfer.address())})  {names.join(", ")}"
 }
 
 // A store that puts spare bytes back would undo another processor's write to them in between.
