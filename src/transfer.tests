@@ -1,8 +1,8 @@
 import random
+import ./best_accesses { Score, best_possible, path_of, paths_with_any_widths, total, touched }
 import ./description
 import ./memory { Memory }
-import ./steps { Place, Step }
-import ./wiring { Route, Spot }
+import ./steps { Step }
 
 // Returns a record with these fields. `place` is the rest of its own line.
 fn placed(lines: Str, place: Str = "at 0 little") -> PlacedRecord {
@@ -79,46 +79,13 @@ test "a span may end at the last address" {
   expect outline(plan(any_width, record, :writing)) == "8@{first}[0] 64@{first + 1}[]"
 }
 
-// The cells that an access touches, found from the path alone.
-fn touched(route: Route, address: u64) -> List<u64> {
-  List.filled_by(route.width.bytes, place => route.reach(Spot { address, place: Place(place) }))
-}
-
-// What one access adds to the cost of a whole read or write, by the ticket's words.
-fn score(reached: [u64], cells: [u64], direction: Direction) -> (Int, Int) {
+// A whole read takes the fewest loads, and then the fewest bytes. A whole write touches the fewest
+// other bytes, and then takes the fewest stores.
+fn score(reached: [u64], cells: [u64], direction: Direction) -> Score {
   match direction {
     :reading => (1, reached.size)
     :writing => (reached.count(cell => not cells.has(cell)), 1)
   }
-}
-
-// Returns the best score of any set of aligned accesses that carries all of the cells, which have
-// to lie in the first two lines. It uses none of the planner's code, and lets accesses overlap.
-fn best_possible(path: Wiring, cells: [u64], direction: Direction) -> (Int, Int) {
-  // For each set of the cells, the best way so far to carry just those.
-  var best = List<(Int, Int)?>()
-  best.grow_to(1 << cells.size, none)
-  best[0] = (0, 0)
-  for route in path.routes() {
-    for address in 0..32 by route.width.bytes {
-      reached = touched(route, u64(address))
-      var carried = 0
-      for index, cell in cells {
-        if reached.has(cell) { carried |= 1 << index }
-      }
-
-      if carried == 0 { continue }
-      (first, second) = score(reached, cells, direction)
-      for set in 0..best.size {
-        so_far = best[set] else continue
-        total = (so_far.0 + first, so_far.1 + second)
-        if best[set | carried] is some(known) and known <= total { continue }
-        best[set | carried] = total
-      }
-    }
-  }
-
-  best[best.size - 1] else panic("any one width reaches every byte")
 }
 
 fn expect_best(path: Wiring, record: PlacedRecord, direction: Direction) {
@@ -127,23 +94,16 @@ fn expect_best(path: Wiring, record: PlacedRecord, direction: Direction) {
     for cell in bounds.first..=bounds.last { cells.push_unique(cell) }
   }
 
-  var total = (0, 0), carried = List<u64>()
-  for transfer in plan(path, record, direction) {
-    route = path.route(transfer.width()) else panic("the path doesn't allow the width")
-    reached = touched(route, transfer.address())
-    (first, second) = score(reached, cells, direction)
-    total = (total.0 + first, total.1 + second)
-    carried.extend(reached.filter(cell => cells.has(cell)))
-  }
-
+  touches = plan(path, record, direction).map(each => touched(path, each.width(), each.address()))
+  carried = touches.flat_map(reached => reached.filter(cell => cells.has(cell)))
   expect carried.sorted() == cells.sorted()
-  expect total == best_possible(path, cells, direction)
+  expect total(touches.map(reached => score(reached, cells, direction)))
+    == best_possible(path, cells, reached => score(reached, cells, direction))
 }
 
 test "no set of accesses does better, for any bytes of a word with any widths" {
   set_time_limit(120s)
-  for allowed in 1..16 {
-    path = Wiring.of_processor(:big, Width.all.filter(width => (allowed >> Int(width)) & 1 == 1))
+  for path in paths_with_any_widths() {
     for used in 1..256 {
       var lines = ""
       for offset in 0..8 {
@@ -157,8 +117,7 @@ test "no set of accesses does better, for any bytes of a word with any widths" {
 
 test "no set of accesses does better, for a span of up to 9 bytes at any offset with any widths" {
   set_time_limit(120s)
-  for allowed in 1..16 {
-    path = Wiring.of_processor(:big, Width.all.filter(width => (allowed >> Int(width)) & 1 == 1))
+  for path in paths_with_any_widths() {
     for first in 8..16 {
       for size in 1..=9 {
         record = placed("u8 a at {size / 2}", "at {first} little size {size}")
@@ -173,14 +132,10 @@ test "no set of accesses does better, through any bridge and across words and li
   seed: u32,
   direction: Direction,
 ) {
-  var path = Wiring.new(), rng = random.new(seed)
-  for (width, step) in rules {
-    path.allow(width, step.at(width) catch _ { continue })
-  }
+  path = path_of(rules) else return
+  var rng = random.new(seed)
 
-  if path.routes().is_empty() { return }
-
-  // The search above doubles with each byte, so the record has at most 12.
+  // The model's time doubles with each byte, so the record has at most 12.
   var lines = "", offset = rng.below(16), left = 12
   while left > 0 and offset < 32 {
     size = min(1 + rng.below(min(left, 8)), 32 - offset)
