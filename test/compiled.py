@@ -10,7 +10,9 @@ import shutil
 import subprocess
 import sys
 
-from hardware import WIDTHS, random_unit, save, sections
+from hardware import WIDTHS
+from harness import save, sections
+from units import random_unsized_unit
 
 PRELUDE = r"""
 #include <assert.h>
@@ -57,28 +59,28 @@ def wiring_table(path):
 
 def unit_checks(rng):
     """Returns C in which each processor writes each field, and the next one reads it back."""
-    lines, paths, fields = random_unit(rng)
-    save("unit", lines)
+    unit = random_unsized_unit(rng)
+    save("unit", unit.lines)
     printed = sections("recipes")
 
     def recipe(field, name, direction):
-        rows = [line.split(None, 2) for line in printed[field]]
+        rows = [line.split(None, 2) for line in printed[field.full_name]]
         return [f"wiring = {name};"] + [row[2] for row in rows if row[:2] == [name, direction]]
 
-    base = min(min(cells) for cells in fields.values()) // 16 * 16
+    base = min(unit.owners()) // 16 * 16
     code = [f"static const uint8_t {name}[9][16] = {{{wiring_table(path)}}};"
-            for name, path in paths.items()]
+            for name, path in unit.paths.items()]
     code += [f"uint64_t v, t; (void)t; base = {base:#x};"]
-    names = list(paths)
-    for field, cells in fields.items():
+    names = list(unit.paths)
+    for field in unit.fields():
         for writer, reader in zip(names, names[1:] + names[:1]):
             value = rng.getrandbits(64)
             code += [f"expected[{cell - base}] = {byte};"
-                     for cell, byte in zip(cells, value.to_bytes(8, "little"))]
+                     for cell, byte in zip(field.cells, value.to_bytes(8, "little"))]
             code += [f"v = {value:#x};", *recipe(field, writer, "write")]
             code += ["assert(memcmp(memory, expected, sizeof memory) == 0);"]
             code += ["v = t = ~v;", *recipe(field, reader, "read")]
-            code += [f"assert(v == {value % 256**len(cells):#x});"]
+            code += [f"assert(v == {value % 256**len(field.cells):#x});"]
     return code
 
 

@@ -2,14 +2,15 @@
 """Compiles the headers of random units, and runs their functions on a model of the hardware."""
 import ctypes
 import os
-import random
 import re
 import shutil
 import subprocess
 import sys
 from ctypes import c_int, c_uint64
 
-from hardware import WARNINGS, lanes, padding_of, random_records, save, sections, shown_accesses
+from compiler import WARNINGS
+from harness import lanes, save, sections, shown_accesses, try_seeds
+from units import random_unit
 
 BUS = """
 #include <stdint.h>
@@ -35,7 +36,8 @@ def firmware(rng, name, path, records):
     """Returns C that includes one processor's headers, and lets Python call what they define."""
     style = rng.choice(STYLES)
     code = [BUS] + [style.replace("N", str(width)) for width in path.widths]
-    choices = [[f"-r{record}"] for record in records] + [[f"-r{record}" for record in records]]
+    each_record = [f"-r{record.name}" for record in records]
+    choices = [[option] for option in each_record] + [each_record]
     for index, options in enumerate(rng.sample(choices, len(choices))):
         result = lanes("header", "unit", name, *options)
         assert result.returncode == 0, result.stderr
@@ -46,22 +48,23 @@ def firmware(rng, name, path, records):
         code.append(f"void {name}_{function}(uint64_t *v);")
         code.append(f"void {name}_{function}(uint64_t *v) {{ {' '.join(body)} }}")
 
-    for record, fields in records.items():
-        members = [(index, field, f"uint{max(8, 8 << (len(cells) - 1).bit_length())}_t")
-                   for index, (field, cells) in enumerate(fields.items())]
-        fill = [f"struct {record} r;"]
-        fill += [f"{{ {kind} *m = &r.{field}; *m = ({kind})v[{index}]; }}"
-                 for index, field, kind in members]
-        export(f"{record}_write", fill + [f"{record}_write((const struct {record} *)&r);"])
-        export(f"{record}_read", fill + [f"{record}_read(&r);"]
-               + [f"v[{index}] = r.{field};" for index, field, _ in members])
-        for field in fields:
-            export(f"{record}_get_{field}", [f"v[0] = {record}_get_{field}();"])
-            export(f"{record}_set_{field}", [f"{record}_set_{field}(v[0]);"])
+    for record in records:
+        tag = record.name
+        members = [(index, field.name, f"uint{max(8, 8 << (len(field.cells) - 1).bit_length())}_t")
+                   for index, field in enumerate(record.fields)]
+        fill = [f"struct {tag} r;"]
+        fill += [f"{{ {kind} *m = &r.{member}; *m = ({kind})v[{index}]; }}"
+                 for index, member, kind in members]
+        export(f"{tag}_write", fill + [f"{tag}_write((const struct {tag} *)&r);"])
+        export(f"{tag}_read", fill + [f"{tag}_read(&r);"]
+               + [f"v[{index}] = r.{member};" for index, member, _ in members])
+        for field in record.fields:
+            export(f"{tag}_get_{field.name}", [f"v[0] = {tag}_get_{field.name}();"])
+            export(f"{tag}_set_{field.name}", [f"{tag}_set_{field.name}(v[0]);"])
     return code
 
 
-class Unit:
+class Board:
     """Every processor's firmware, linked into one program, with the memory that they share."""
 
     def __init__(self, rng, seed, paths, records):
@@ -117,93 +120,87 @@ def unrolled(header):
 
 
 def values_in(memory, fields):
-    return [int.from_bytes(bytes(memory[cell] for cell in cells), "little")
-            for cells in fields.values()]
+    return [int.from_bytes(bytes(memory[cell] for cell in field.cells), "little")
+            for field in fields]
 
 
-def check_writes(unit, name, function, fields, shown, padding=()):
-    expected = {**unit.memory, **dict.fromkeys(padding, 0)}
-    for cells, value in zip(fields.values(), unit.call(name, function, len(fields))):
-        expected.update(zip(cells, value.to_bytes(8, "little")))
-    assert unit.memory == expected, f"{name}'s {function} wrote wrongly"
-    assert unit.accesses == shown_accesses(shown, name, "write"), (name, function, unit.accesses)
+def check_writes(board, name, function, fields, shown, padding=()):
+    expected = {**board.memory, **dict.fromkeys(padding, 0)}
+    for field, value in zip(fields, board.call(name, function, len(fields))):
+        expected.update(zip(field.cells, value.to_bytes(8, "little")))
+    assert board.memory == expected, f"{name}'s {function} wrote wrongly"
+    assert board.accesses == shown_accesses(shown, name, "write"), (name, function, board.accesses)
 
 
-def check_reads(unit, name, function, fields, shown):
-    found = unit.call(name, function, len(fields))
-    assert found == values_in(unit.memory, fields), f"{name}'s {function} read wrongly"
-    assert unit.accesses == shown_accesses(shown, name, "read"), (name, function, unit.accesses)
+def check_reads(board, name, function, fields, shown):
+    found = board.call(name, function, len(fields))
+    assert found == values_in(board.memory, fields), f"{name}'s {function} read wrongly"
+    assert board.accesses == shown_accesses(shown, name, "read"), (name, function, board.accesses)
 
 
-def check_overlap(unit, writer, reader, record, fields, last):
+def check_overlap(board, writer, reader, record):
     """A read sees one state of a write for some of its loads, and a later state for the rest."""
-    unit.call(writer, f"{record}_write", len(fields))
-    history, position = unit.history, list(fields).index(last)
+    fields = record.fields
+    board.call(writer, f"{record.name}_write", len(fields))
+    history, position = board.history, fields.index(record.last())
     old, new = values_in(history[0], fields), values_in(history[-1], fields)
-    unit.call(reader, f"{record}_read", len(fields))
-    loads = len(unit.accesses)
+    board.call(reader, f"{record.name}_read", len(fields))
+    loads = len(board.accesses)
     for state in history:
         for early in range(loads + 1):
             for views in [[history[0]] * early + [state] * loads, [state] * early]:
-                found = unit.call(reader, f"{record}_read", len(fields), views)
+                found = board.call(reader, f"{record.name}_read", len(fields), views)
                 assert found[position] == old[position] or found == new, (writer, reader, record)
 
 
-def check_unit(rng, seed, paths, records, lasts, spans):
+def check_unit(seed, rng):
+    unit = random_unit(rng, has_sizes=seed >= 40)
+    save("unit", unit.lines)
+
     # Each processor gets the records that transfers doesn't refuse for it.
-    usable = {name: {record: fields for record, fields in records.items()
-                     if lanes("transfers", "unit", f"-p{name}", f"-r{record}").returncode == 0}
-              for name in paths}
-    paths = {name: path for name, path in paths.items() if usable[name]}
-    unit = Unit(rng, seed, paths, usable)
-    used = [cell for fields in records.values() for cells in fields.values() for cell in cells]
-    used += [cell for span, _ in spans.values() for cell in span]
-    unit.memory = {cell // 16 * 16 + lane: rng.randrange(256)
-                   for cell in used for lane in range(16)}
+    usable = {name: [record for record in unit.records
+                     if lanes("transfers", "unit", f"-p{name}", f"-r{record.name}").returncode == 0]
+              for name in unit.paths}
+    paths = {name: path for name, path in unit.paths.items() if usable[name]}
+    board = Board(rng, seed, paths, usable)
+    used = [*unit.owners(), *[cell for record in unit.records for cell in record.span]]
+    board.memory = {cell // 16 * 16 + lane: rng.randrange(256)
+                    for cell in used for lane in range(16)}
     recipes = sections("recipes")
     for name in paths:
-        for record, fields in usable[name].items():
-            shown = sections("transfers", f"-p{name}", f"-r{record}")[record]
-            padding = padding_of(record, records, spans)
-            assert not any(cell in padding for others in records.values()
-                           for cells in others.values() for cell in cells), "a field would be lost"
+        for record in usable[name]:
+            tag, padding = record.name, record.padding()
+            shown = sections("transfers", f"-p{name}", f"-r{tag}")[tag]
+            assert padding.isdisjoint(unit.owners()), "a field would be lost"
 
             # Stale bytes are left in the padding, before the whole write and again after it.
-            unit.memory.update({cell: rng.randrange(1, 256) for cell in padding})
-            check_writes(unit, name, f"{record}_write", fields, shown, padding)
-            unit.memory.update({cell: rng.randrange(1, 256) for cell in padding})
-            check_reads(unit, name, f"{record}_read", fields, shown)
-            for field, cells in fields.items():
-                recipe = recipes[f"{record}.{field}"]
-                check_writes(unit, name, f"{record}_set_{field}", {field: cells}, recipe)
-                setter = unit.accesses
-                check_reads(unit, name, f"{record}_get_{field}", {field: cells}, recipe)
-                if record in lasts and field == lasts[record][0]:
-                    assert sum("store" in each for each in setter) == 1, (name, record, setter)
-                    assert len(unit.accesses) == 1, (name, record, unit.accesses)
+            board.memory.update({cell: rng.randrange(1, 256) for cell in padding})
+            check_writes(board, name, f"{tag}_write", record.fields, shown, padding)
+            board.memory.update({cell: rng.randrange(1, 256) for cell in padding})
+            check_reads(board, name, f"{tag}_read", record.fields, shown)
+            for field in record.fields:
+                recipe = recipes[field.full_name]
+                check_writes(board, name, f"{tag}_set_{field.name}", [field], recipe)
+                setter = board.accesses
+                check_reads(board, name, f"{tag}_get_{field.name}", [field], recipe)
+                if field.is_last:
+                    assert sum("store" in each for each in setter) == 1, (name, tag, setter)
+                    assert len(board.accesses) == 1, (name, tag, board.accesses)
                 shown += [line for line in recipe if line.split()[0] == name]
 
             # The header's stores have the same comments as the ones that are shown, in order.
             stores = r"(store\d+\(0x\w+).*?( +//.*)?\n"
-            header = unrolled(lanes("header", "unit", name, f"-r{record}").stdout)
+            header = unrolled(lanes("header", "unit", name, f"-r{tag}").stdout)
             assert re.findall(stores, header) \
-                == re.findall(stores, "\n".join(shown) + "\n"), (name, record)
+                == re.findall(stores, "\n".join(shown) + "\n"), (name, tag)
 
             for reader in paths:
-                if record in lasts and record in usable[reader]:
-                    check_overlap(unit, name, reader, record, fields, lasts[record][0])
+                if record.last() and record in usable[reader]:
+                    check_overlap(board, name, reader, record)
 
 
 if not shutil.which("cc"):
     save(os.environ["SKIP_FILE"], ["there's no C compiler called cc"])
     sys.exit()
 
-for seed in range(80):
-    rng = random.Random(seed)
-    lines, *described = random_records(rng, has_sizes=seed >= 40)
-    save("unit", lines)
-    try:
-        check_unit(rng, seed, *described)
-    except Exception:
-        print(f"With seed {seed}:", *lines, sep="\n")
-        raise
+try_seeds(80, check_unit)

@@ -6,7 +6,7 @@ import shutil
 import subprocess
 import sys
 
-from hardware import lanes, save
+from harness import lanes, save
 
 STANDARDS = ["c99", "c11", "c17", "c2x", "gnu99", "gnu17"]
 

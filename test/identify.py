@@ -3,8 +3,9 @@
 import itertools
 import random
 
-from hardware import (WIDTHS, Path, bridge_lines, lanes, processor_line, random_bridge,
-                      random_widths, save)
+from hardware import WIDTHS, Path
+from harness import lanes, save
+from units import bridge_lines, processor_line, random_bridge, random_widths
 
 
 def random_loads(rng, path):

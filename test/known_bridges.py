@@ -2,7 +2,7 @@
 """Checks that known bridges add little to the time that identify takes."""
 import resource
 
-from hardware import lanes, save
+from harness import lanes, save
 
 BRIDGES = """
 bridge b0

@@ -3,7 +3,9 @@
 import random
 import time
 
-from hardware import WIDTHS, Path, bridge_lines, lanes, processor_line, random_step, save
+from hardware import WIDTHS, Path
+from harness import lanes, save
+from units import bridge_lines, processor_line, random_step
 
 rng = random.Random(1)
 

@@ -1,13 +1,15 @@
 #!/usr/bin/env python3
 """Compiles whole writes that have long runs of padding, and checks their size and accesses."""
 import os
-import random
 import re
 import shutil
 import subprocess
 import sys
 
-from hardware import WARNINGS, WIDTHS, lanes, random_paths, save, sections, shown_accesses
+from compiler import WARNINGS
+from hardware import WIDTHS
+from harness import lanes, save, sections, shown_accesses, try_seeds
+from units import random_processors
 
 BUS = ["#include <stdint.h>"] + [
     f"uint64_t load{width}(uint64_t); void store{width}(uint64_t, uint64_t);" for width in WIDTHS]
@@ -52,6 +54,21 @@ def check_accesses(rng, processor, path, span, cells):
     assert changed == {**dict.fromkeys(span, 0), **dict.fromkeys(cells, 0x5A)}
 
 
+def check_random_span(seed, rng):
+    """Tries any length behind any bridges, across the addresses where C's constants change type."""
+    unit = random_processors(rng)
+    size = rng.choice([65536, rng.randint(2, 65536)] if seed < 12 else range(2, 600))
+    edge = rng.choice([0, 2**15, 2**16, 2**31, 2**32, 2**63, 2**64 + size])
+    base = min(max(edge - rng.randrange(size), 0), 2**64 - size)
+    offsets = rng.sample(range(size), 2)
+    lines = [*unit.lines, f"record a at {base:#x} little size {size}"]
+    save("unit", [*lines, "u8 x at 0"])
+    assert code_size("p0") < 1000
+    save("unit", [*lines, f"u8 x at {offsets[0]}", f"u8 y at {offsets[1]} last"])
+    cells = [base + offset for offset in offsets]
+    check_accesses(rng, "p0", unit.paths["p0"], range(base, base + size), cells)
+
+
 if not (shutil.which("cc") and shutil.which("size")):
     save(os.environ["SKIP_FILE"], ["there's no C compiler called cc, or no size"])
     sys.exit()
@@ -71,22 +88,4 @@ for store in ["void store32(uint32_t address, uint32_t value);",
                      lanes("header", "unit", "p").stdout])
     subprocess.run(["cc", *WARNINGS, "-c", "write.c"], check=True)
 
-# Spans of any length behind any bridges, across the addresses where C's constants change type.
-for seed in range(120):
-    rng = random.Random(seed)
-    lines, paths = random_paths(rng)
-    size = rng.choice([65536, rng.randint(2, 65536)] if seed < 12 else range(2, 600))
-    edge = rng.choice([0, 2**15, 2**16, 2**31, 2**32, 2**63, 2**64 + size])
-    base = min(max(edge - rng.randrange(size), 0), 2**64 - size)
-    offsets = rng.sample(range(size), 2)
-    record = f"record a at {base:#x} little size {size}"
-    try:
-        save("unit", [*lines, record, "u8 x at 0"])
-        assert code_size("p0") < 1000
-        lines += [record, f"u8 x at {offsets[0]}", f"u8 y at {offsets[1]} last"]
-        save("unit", lines)
-        cells = [base + offset for offset in offsets]
-        check_accesses(rng, "p0", paths["p0"], range(base, base + size), cells)
-    except Exception:
-        print(f"With seed {seed}:", open("unit").read(), sep="\n")
-        raise
+try_seeds(120, check_random_span)

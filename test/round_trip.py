@@ -3,12 +3,13 @@
 
 It checks what paths and layout print against the same model.
 """
-import random
 import re
 from collections import defaultdict
 from functools import partial
 
-from hardware import WIDTHS, random_records, save, sections
+from hardware import WIDTHS
+from harness import save, sections, try_seeds
+from units import random_unit
 
 
 def swap(size, value):
@@ -31,8 +32,8 @@ def accessed_cells(statement, path):
     return set(path.cells(int(width), int(address, 16)))
 
 
-def check_warning(statement, path, cells, fields):
-    owners = {cell: name for name, taken in fields.items() for cell in taken}
+def check_warning(statement, path, cells, unit):
+    owners = {cell: field.full_name for cell, field in unit.owners().items()}
     spare = accessed_cells(statement, path) - set(cells)
     _, warned, names = statement.partition("// not atomic: rewrites ")
     assert set(names.split(", ") if warned else []) == {
@@ -69,38 +70,37 @@ def check_shortest(statements, path, cells, is_write, is_last):
         assert len(re.findall(r"(?:load|store)\d+\(", statement)) == expected, statement
 
 
-def check_recipes(rng, paths, fields, last_fields):
-    printed = sections("recipes")
-    assert list(printed) == list(fields)
+def check_recipes(rng, unit):
+    printed, paths = sections("recipes"), unit.paths
+    assert list(printed) == [field.full_name for field in unit.fields()]
     memory = {cell // 16 * 16 + lane: rng.randrange(256)
-              for cells in fields.values() for cell in cells for lane in range(16)}
-    for field, cells in fields.items():
-        recipes = defaultdict(list)
-        for line in printed[field]:
+              for cell in unit.owners() for lane in range(16)}
+    for field in unit.fields():
+        cells, recipes = field.cells, defaultdict(list)
+        for line in printed[field.full_name]:
             processor, direction, statement = line.split(None, 2)
             recipes[processor, direction].append(statement)
         for (processor, direction), statements in recipes.items():
-            check_shortest(statements, paths[processor], cells, direction == "write",
-                           field in last_fields)
+            check_shortest(statements, paths[processor], cells, direction == "write", field.is_last)
         for writer, path in paths.items():
             # The value has stray bits above the field's size, which mustn't be stored.
             value = rng.getrandbits(64)
             expected = {**memory, **dict(zip(cells, value.to_bytes(8, "little")))}
             run(recipes[writer, "write"], path, memory, value)
-            assert memory == expected, f"{writer} wrote {field} wrongly"
+            assert memory == expected, f"{writer} wrote {field.full_name} wrongly"
             for statement in recipes[writer, "write"]:
-                check_warning(statement, path, cells, fields)
+                check_warning(statement, path, cells, unit)
             for reader in paths:
                 found = run(recipes[reader, "read"], paths[reader], memory)
-                assert found == value % 256**len(cells), f"{reader} read {field} wrongly"
+                assert found == value % 256**len(cells), f"{reader} read {field.full_name} wrongly"
 
 
-def check_layout(paths, fields):
-    printed = sections("layout")
-    for field, cells in fields.items():
+def check_layout(unit):
+    printed, paths = sections("layout"), unit.paths
+    for field in unit.fields():
         views = [(name, width) for name in paths for width in paths[name].widths]
-        assert len(printed[field]) == len(views)
-        for (name, width), line in zip(views, printed[field]):
+        assert len(printed[field.full_name]) == len(views)
+        for (name, width), line in zip(views, printed[field.full_name]):
             assert line.split()[:2] == [name, f"{width}-bit"], line
             found = []
             for address, ranges in re.findall(r"(0x\w+)(?:\[(.*?)\])?", line):
@@ -108,7 +108,7 @@ def check_layout(paths, fields):
                 for bits in (ranges or f"{width - 1}:0").split(","):
                     high, low = map(int, bits.split(":"))
                     found += reached[low // 8:high // 8 + 1][::-1]
-            assert found == cells[::-1], f"{field}: {line}"
+            assert found == field.cells[::-1], f"{field.full_name}: {line}"
 
 
 def check_paths(paths):
@@ -120,17 +120,12 @@ def check_paths(paths):
             for width in path.widths], name
 
 
-for seed in range(300):
-    rng = random.Random(seed)
-    lines, paths, records, lasts, _ = random_records(rng, has_sizes=False)
-    fields = {f"{record}.{field}": cells
-              for record, members in records.items() for field, cells in members.items()}
-    last_fields = {f"{record}.{field}" for record, (field, _) in lasts.items()}
-    save("unit", lines)
-    try:
-        check_paths(paths)
-        check_layout(paths, fields)
-        check_recipes(rng, paths, fields, last_fields)
-    except Exception:
-        print(f"With seed {seed}:", *lines, sep="\n")
-        raise
+def check_unit(_seed, rng):
+    unit = random_unit(rng, has_sizes=False)
+    save("unit", unit.lines)
+    check_paths(unit.paths)
+    check_layout(unit)
+    check_recipes(rng, unit)
+
+
+try_seeds(300, check_unit)

@@ -8,7 +8,8 @@ import subprocess
 import sys
 import textwrap
 
-from hardware import WIDTHS, lanes, save
+from hardware import WIDTHS
+from harness import lanes, save
 
 PROJECT = pathlib.Path(__file__).resolve().parent.parent
 WARNINGS = ["-std=c99", "-pedantic", "-Wall", "-Wextra", "-Wconversion", "-Wnull-dereference",

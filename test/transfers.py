@@ -1,8 +1,7 @@
 #!/usr/bin/env python3
 """Compares what transfers prints for random units with a search over a model of the hardware."""
-import random
-
-from hardware import lanes, padding_of, random_records, save
+from harness import lanes, save, try_seeds
+from units import random_unit
 
 
 def best_accesses(path, cells, is_write):
@@ -30,45 +29,43 @@ def best_accesses(path, cells, is_write):
     return sorted(chosen)
 
 
-def expected_lines(name, path, record, records, last, padding):
-    """Returns the lines for one record and processor, or None if its last field is split."""
-    owners = {cell: f"{owner}.{field}" for owner, fields in records.items()
-              for field, cells in fields.items() for cell in cells}
-    held = {cell for cells in records[record].values() for cell in cells}
+def expected_lines(unit, name, record):
+    """Returns the lines for one processor and record, or None if its last field is split."""
+    path, padding = unit.paths[name], record.padding()
+    owners = {cell: field.full_name for cell, field in unit.owners().items()}
     lines = []
     for verb, is_write in [("read   load", False), ("write  store", True)]:
         with_last, others = [], []
-        own = held | padding if is_write else held
+        own = record.cells() | padding if is_write else record.cells()
         for address, width in best_accesses(path, own, is_write):
             reached = set(path.cells(width, address))
-            carried = [field for field, cells in records[record].items() if reached & set(cells)]
+            carried = [field for field in record.fields if reached & set(field.cells)]
+            names = [field.name for field in carried]
             if is_write and reached & padding:
-                carried.append("(padding)")
-            line = f"  {name}  {verb}{width}({address:#x})  {', '.join(carried)}"
+                names.append("(padding)")
+            line = f"  {name}  {verb}{width}({address:#x})  {', '.join(names)}"
             spare = dict.fromkeys(owners.get(cell, "unnamed bytes")
                                   for cell in sorted(reached - own))
             if is_write and spare:
                 line += f"  // not atomic: rewrites {', '.join(spare)}"
-            (with_last if last in carried else others).append(line)
+            (with_last if record.last() in carried else others).append(line)
         if len(with_last) > 1:
             return None
         lines += others + with_last if is_write else with_last + others
     return lines
 
 
-def clashing_line(record, lines, records, spans):
+def clashing_line(unit, record):
     """Returns the line that's refused if another record has a field in this one's padding."""
-    for cell in sorted(padding_of(record, records, spans)):
-        for owner, fields in records.items():
-            for index, cells in enumerate(fields.values()):
-                if cell in cells:
-                    start = [line.split()[:2] for line in lines].index(["record", owner]) + 1
-                    return max(spans[record][1], start + 1 + index)
+    owners = unit.owners()
+    for cell in sorted(record.padding()):
+        if cell in owners:
+            return max(record.line_number, owners[cell].line_number)
 
 
-def check(shown_paths, shown_records, lines, paths, records, lasts, spans):
+def check(unit, shown_paths, shown_records):
     """Returns why the command was refused, if it was."""
-    options = [f"-p{name}" for name in shown_paths] + [f"-r{name}" for name in shown_records]
+    options = [f"-p{name}" for name in shown_paths] + [f"-r{each.name}" for each in shown_records]
     result = lanes("transfers", "unit", *options)
 
     def expect_refusal(line_number):
@@ -76,36 +73,30 @@ def check(shown_paths, shown_records, lines, paths, records, lasts, spans):
         assert result.stderr.startswith(f"lanes: unit:{line_number}: "), result.stderr
 
     expected = []
-    for record in shown_records or records:
-        expected.append(record)
-        if line_number := clashing_line(record, lines, records, spans):
+    for record in shown_records or unit.records:
+        expected.append(record.name)
+        if line_number := clashing_line(unit, record):
             expect_refusal(line_number)
             return "padding"
-        last, line_number = lasts.get(record, (None, None))
-        padding = padding_of(record, records, spans)
-        for name in shown_paths or paths:
-            accesses = expected_lines(name, paths[name], record, records, last, padding)
+        for name in shown_paths or unit.paths:
+            accesses = expected_lines(unit, name, record)
             if accesses is None:
-                expect_refusal(line_number)
+                expect_refusal(record.last().line_number)
                 return "last"
             expected += accesses
     assert (result.returncode, result.stdout.splitlines()) == (0, expected), (options, expected)
 
 
+def check_unit(rng, has_sizes):
+    """Checks the whole unit, and then one record for each processor. Returns what each gave."""
+    unit = random_unit(rng, has_sizes)
+    save("unit", unit.lines)
+    return [check(unit, [], [])] + [
+        check(unit, [name], [rng.choice(unit.records)]) for name in unit.paths]
+
+
 for has_sizes in [False, True]:
-    refusals = []
-    for seed in range(300):
-        rng = random.Random(seed)
-        unit = random_records(rng, has_sizes)
-        lines, paths, records, *_ = unit
-        save("unit", lines)
-        try:
-            refusals.append(check([], [], *unit))
-            for name in paths:
-                refusals.append(check([name], [rng.choice(list(records))], *unit))
-        except Exception:
-            print(f"With seed {seed}:", *lines, sep="\n")
-            raise
+    refusals = sum(try_seeds(300, lambda _seed, rng: check_unit(rng, has_sizes)), [])
     assert refusals.count("last") > 100 and refusals.count(None) > len(refusals) / 2, \
         "both outcomes should be common"
     assert not has_sizes or refusals.count("padding") > 50, "so should a field in padding"
