@@ -4,12 +4,10 @@
 The proofs stop short of the printed text, and round_trip.py reads that as Python, which has no
 64-bit limit and no undefined shifts.
 """
-import os
 import random
-import shutil
 import subprocess
-import sys
 
+from compiler import cc, skip_without
 from hardware import WIDTHS
 from harness import save, sections
 from units import random_unsized_unit
@@ -24,26 +22,28 @@ static uint8_t memory[80], expected[80];
 static uint64_t base;
 static const uint8_t (*wiring)[16];
 
-static uint8_t *cell(int size, uint64_t address, int place) {
+static uint8_t *cell(unsigned size, uint64_t address, unsigned place) {
   assert(address % size == 0 && address - base < sizeof memory);
   assert(wiring[size][0] != wiring[size][1]);  // The path allows this width.
   return &memory[(address - base) / 16 * 16 + wiring[size][address % 16 + place]];
 }
 
-static uint64_t load(int size, uint64_t address) {
+static uint64_t load(unsigned size, uint64_t address) {
   uint64_t value = 0;
-  for (int place = 0; place < size; place++)
+  for (unsigned place = 0; place < size; place++)
     value |= (uint64_t)*cell(size, address, place) << 8 * place;
   return value;
 }
 
-static void store(int size, uint64_t address, uint64_t value) {
-  for (int place = 0; place < size; place++) *cell(size, address, place) = value >> 8 * place;
+static void store(unsigned size, uint64_t address, uint64_t value) {
+  for (unsigned place = 0; place < size; place++)
+    *cell(size, address, place) = (uint8_t)(value >> 8 * place);
 }
 
-static uint64_t swap(int size, uint64_t value) {
+static uint64_t swap(unsigned size, uint64_t value) {
   uint64_t swapped = 0;
-  for (int place = 0; place < size; place++) swapped = swapped << 8 | (value >> 8 * place & 0xff);
+  for (unsigned place = 0; place < size; place++)
+    swapped = swapped << 8 | (value >> 8 * place & 0xff);
   return swapped;
 }
 """
@@ -84,9 +84,7 @@ def unit_checks(rng):
     return code
 
 
-if not shutil.which("cc"):
-    save(os.environ["SKIP_FILE"], ["there's no C compiler called cc"])
-    sys.exit()
+skip_without("cc")
 
 rng = random.Random(1)
 source = [PRELUDE]
@@ -101,6 +99,6 @@ source += [f"memory[{at}] = expected[{at}] = {rng.randrange(256)};" for at in ra
 source += [f"unit{unit}();" for unit in units] + ["}"]
 save("recipes.c", source)
 
-# These warnings include a shift by too much, and operators that a reader could misgroup.
-subprocess.run(["cc", "-std=c99", "-Wall", "-Werror", "recipes.c", "-o", "recipes"], check=True)
+# The warnings include a shift by too much, and operators that a reader could misgroup.
+cc("-std=c99", "recipes.c", "-o", "recipes")
 subprocess.run(["./recipes"], check=True)

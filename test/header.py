@@ -1,14 +1,10 @@
 #!/usr/bin/env python3
 """Compiles the headers of random units, and runs their functions on a model of the hardware."""
 import ctypes
-import os
 import re
-import shutil
-import subprocess
-import sys
 from ctypes import c_int, c_uint64
 
-from compiler import WARNINGS
+from compiler import cc, exported, skip_without
 from harness import lanes, save, sections, shown_accesses, try_seeds
 from units import random_unit
 
@@ -45,8 +41,7 @@ def firmware(rng, name, path, records):
         code += [f'#include "{name}_{index}.h"'] * 2
 
     def export(function, body):
-        code.append(f"void {name}_{function}(uint64_t *v);")
-        code.append(f"void {name}_{function}(uint64_t *v) {{ {' '.join(body)} }}")
+        code.append(exported(f"void {name}_{function}(uint64_t *v)", " ".join(body)))
 
     for record in records:
         tag = record.name
@@ -77,8 +72,8 @@ class Board:
              + [f'#include "{name}_{index}.h"' for index in range(len(records[name]) + 1)])
         standard = ["-std=c99", "-std=c11", "-std=c17", "-std=c2x"][seed % 4]
         sources = ["bus.c"] + [f"{name}.c" for name in paths]
-        subprocess.run(["cc", standard, rng.choice(["-O0", "-O2"]), *WARNINGS, "-shared", "-fPIC",
-                        *sources, "-o", f"unit{seed}.so"], check=True)
+        level = rng.choice(["-O0", "-O2"])
+        cc(standard, level, "-shared", "-fPIC", *sources, "-o", f"unit{seed}.so")
 
         self.paths, self.rng = paths, rng
         self.library = ctypes.CDLL(f"./unit{seed}.so")
@@ -199,8 +194,6 @@ def check_unit(seed, rng):
                     check_overlap(board, name, reader, record)
 
 
-if not shutil.which("cc"):
-    save(os.environ["SKIP_FILE"], ["there's no C compiler called cc"])
-    sys.exit()
+skip_without("cc")
 
 try_seeds(80, check_unit)

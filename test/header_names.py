@@ -1,11 +1,9 @@
 #!/usr/bin/env python3
 """Tries awkward names in a header. Each has to be refused at its line, or else compile."""
-import os
 import re
-import shutil
 import subprocess
-import sys
 
+from compiler import cc, skip_without
 from harness import lanes, save
 
 STANDARDS = ["c99", "c11", "c17", "c2x", "gnu99", "gnu17"]
@@ -51,9 +49,7 @@ def is_accepted(lines, line_number):
     return result.returncode == 0
 
 
-if not shutil.which("cc"):
-    save(os.environ["SKIP_FILE"], ["there's no C compiler called cc"])
-    sys.exit()
+skip_without("cc")
 
 first = header([]).stdout
 save("first.h", [first])
@@ -77,5 +73,4 @@ assert result.returncode == 0, result.stderr
 save("unit.h", [result.stdout])
 save("firmware.c", [FIRMWARE])
 for standard in STANDARDS:
-    subprocess.run(["cc", f"-std={standard}", "-pedantic", "-Wall", "-Wextra", "-Wshadow",
-                    "-Werror", "-c", "firmware.c"], check=True)
+    cc(f"-std={standard}", "-c", "firmware.c")

@@ -1,12 +1,9 @@
 #!/usr/bin/env python3
 """Compiles whole writes that have long runs of padding, and checks their size and accesses."""
-import os
 import re
-import shutil
 import subprocess
-import sys
 
-from compiler import WARNINGS
+from compiler import cc, exported, skip_without
 from hardware import WIDTHS
 from harness import lanes, save, sections, shown_accesses, try_seeds
 from units import random_processors
@@ -27,8 +24,8 @@ def code_size(processor):
     """Returns how many bytes the whole write of the record `a` compiles to."""
     result = lanes("header", "unit", processor)
     assert result.returncode == 0, result.stderr
-    save("write.c", [*BUS, result.stdout, "void put(const struct a *a) { a_write(a); }"])
-    subprocess.run(["cc", "-Os", "-c", "write.c"], check=True)
+    save("write.c", [*BUS, result.stdout, exported("void put(const struct a *a)", "a_write(a);")])
+    cc("-Os", "-c", "write.c")
     return int(subprocess.check_output(["size", "write.o"], text=True).splitlines()[1].split()[0])
 
 
@@ -40,7 +37,7 @@ def check_accesses(rng, processor, path, span, cells):
                    *[re.sub(r"N\b|N(?=_)", str(width), LOGGING_BUS) for width in path.widths],
                    lanes("header", "unit", processor).stdout,
                    "int main(void) { struct a a = {0x5a, 0x5a}; a_write(&a); }"])
-    subprocess.run(["cc", "-std=c99", *WARNINGS, "run.c", "-o", "run"], check=True)
+    cc("-std=c99", "run.c", "-o", "run")
     made = [line.split() for line in subprocess.check_output("./run", text=True).splitlines()]
     shown = sections("transfers", f"-p{processor}")["a"]
     assert [access for access, *_ in made] == shown_accesses(shown, processor, "write")
@@ -69,9 +66,7 @@ def check_random_span(seed, rng):
     check_accesses(rng, "p0", unit.paths["p0"], range(base, base + size), cells)
 
 
-if not (shutil.which("cc") and shutil.which("size")):
-    save(os.environ["SKIP_FILE"], ["there's no C compiler called cc, or no size"])
-    sys.exit()
+skip_without("cc", "size")
 
 for width in [32, 8]:
     for base in [0x10000, 2**64 - 65536]:
@@ -86,6 +81,6 @@ for store in ["void store32(uint32_t address, uint32_t value);",
               "#define store32(address, value) (*(volatile uint32_t *)address = value)"]:
     save("write.c", ["#include <stdint.h>", "uint32_t load32(uint32_t address);", store,
                      lanes("header", "unit", "p").stdout])
-    subprocess.run(["cc", *WARNINGS, "-c", "write.c"], check=True)
+    cc("-c", "write.c")
 
 try_seeds(120, check_random_span)
