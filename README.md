@@ -1,11 +1,57 @@
 # lanes
 
-Works out how a shared record appears to each processor, when the bridges between them and memory
-move bytes differently for each access width. It prints short recipes for reading and writing each
-field, and C headers through which firmware exchanges whole records. It can also identify a path's
-wiring from a captured test pattern.
+`lanes` is a command for engineers whose processors share memory through bridges that move bytes
+around. A bridge may reverse bytes, swap half words or flip low address bits, and do so differently
+for each width of access. So one field can appear at a different place to each processor.
 
-Build it with `stet build -o tmp/lanes`, and put tmp/ on your PATH.
+You describe the processors, bridges and shared records in a *unit* file. `lanes` then prints the
+loads and stores with which each processor reaches each field, as short recipes or as a C header.
+If you aren't sure how a board is wired, it can also work that out from a captured test pattern.
+
+## A first run
+
+Build it from the top of this project, and put it on your PATH:
+
+    stet build -o tmp/lanes
+    export PATH="$PWD/tmp:$PATH"
+
+In examples/mail.unit, two processors share a message, and one of them is behind a bridge:
+
+    bridge munge
+      8:  xor 3
+      16: xor 2
+      32: straight
+
+    processor engine little widths 8 16 32
+    processor gauges big    widths 8 16 32 via munge
+
+    record mail at 0x2000 little
+      u32 sender at 0
+      u8  ready  at 4 last
+      u8  kind   at 5
+      u32 body   at 8
+
+This asks how gauges reads and writes each field, whose value is called `v`:
+
+    $ lanes recipes examples/mail.unit -p gauges
+    mail.sender: u32
+      gauges  read   v = swap32(load32(0x2000));
+      gauges  write  store32(0x2000, swap32(v));
+    mail.ready: u8
+      gauges  read   v = load8(0x2007);
+      gauges  write  store8(0x2007, v);
+    mail.kind: u8
+      gauges  read   v = load8(0x2006);
+      gauges  write  store8(0x2006, v);
+    mail.body: u32
+      gauges  read   v = swap32(load32(0x2008));
+      gauges  write  store32(0x2008, swap32(v));
+
+Because of its bridge, gauges finds `ready` at 0x2007, although it's at 0x2004 in memory. It's also
+big endian, so it swaps the wider fields. To get these accesses as C functions, run
+`lanes header examples/mail.unit gauges`.
+
+## Commands
 
 | Command | What it prints |
 |-|-|
@@ -25,23 +71,13 @@ and 3 if output was lost. If its reader goes away, as with `| head`, it ends qui
 
 ## Describing a unit
 
-    bridge munge
-      8:  xor 3
-      16: xor 2
-      32: straight
-
-    processor engine little widths 8 16 32
-    processor gauges big    widths 8 16 32 via munge
-
-    record status at 0x100 like gauges
-      u32 distance at 0
-      u16 speed    at 4
-
-examples/dashboard.unit is a longer one. `#` starts a comment, numbers are decimal or begin with
-`0x`, and a name has to be described above the line that uses it.
+A unit lists bridges, processors and records, as above or in examples/dashboard.unit. `#` starts a
+comment, numbers are decimal or begin with `0x`, and a name has to be described above the line that
+uses it.
 
 A **bridge** has a line `WIDTH...: STEP, STEP...` for the widths that it carries, out of 8, 16, 32
-and 64. The steps happen in order, on the way to memory.
+and 64. The steps happen in order, on the way to memory. One that would misalign an access, or swap
+parts that it doesn't have, is refused.
 
 | Step | What it does to an access |
 |-|-|
@@ -58,9 +94,11 @@ A **processor** is `little` or `big` endian, and lists its bridges after `via`, 
 path allows the widths that it and all those bridges have.
 
 A **record**'s fields are `u8`, `u16`, `u24` and so on up to `u64`, at any offset. If it's `little`
-or `big`, they lie in memory at their declared addresses in that order. If it's `like` a processor,
-they lie wherever that processor's plain stores put them. One field's line in each record may end
-with `last`, which marks the field that a reader polls.
+or `big`, they lie in memory at their declared addresses in that byte order. If it's `like` a
+processor, as in `record status at 0x100 like gauges`, they lie wherever that processor's plain
+stores put them, and each has to be one aligned access that its path allows. No two fields may
+share a byte. One field's line in each record may end with `last`, which marks the field that a
+reader polls.
 
 A record's line may end with `size N`, where N is from 1 to 65536. The record then spans the N bytes
 of memory from its address, whatever its layout, and can't run past the last address. Each of its
@@ -96,24 +134,21 @@ loaded from 0x110, and an address alone is that whole value.
 Recipes are C, in which `v` is the field's value, `t` is a temporary, and **every value is a
 `uint64_t`**, including what `loadN` and `swapN` return. `loadN` and `storeN` are one N-bit access in
 the processor's own byte order. `storeN` and `swapN` use the low N bits of their argument, and
-`swapN` reverses those bytes.
+`swapN` reverses those bytes. A write ignores any bits of `v` above the field's size.
 
 A read takes the fewest loads. A write touches the fewest bytes outside its field, and then takes
 the fewest stores. But a `last` field is written by one store wherever the path allows one that
 holds all of it. That's the narrowest such store, even if it has to merge other bytes.
 
-Recipes take no locks: a store marked `not atomic` can undo another processor's write to the fields
-that it names, and a recipe of several lines can be seen half done.
+**Recipes take no locks.** A store that loads and merges other bytes is marked `not atomic`, and can
+undo another processor's write to the fields that it names. A recipe of several lines can be seen
+half done. A load, here or in a transfer, may take in bytes outside its field or record, so don't
+use one on registers that change when they're read.
 
 ## Exchanging whole records
 
-In examples/mail.unit, engine posts a message and gauges polls for it:
-
-    record mail at 0x2000 little
-      u32 sender at 0
-      u8  ready  at 4 last
-      u8  kind   at 5
-      u32 body   at 8
+A transfer moves all of a record's fields together. Here engine posts a message and gauges polls for
+it:
 
     $ lanes transfers examples/mail.unit
     mail
@@ -147,6 +182,8 @@ to prevent it, with `volatile` and whatever barriers the processor needs. It's n
 read can get one write's `last` field with some of the next write's values. So a writer has to wait
 until its message has been taken, as engine does below.
 
+## C headers
+
 Each processor gets its own header:
 
     $ lanes header examples/mail.unit engine > engine_mail.h
@@ -177,7 +214,7 @@ Here both processors can use this bus.h:
 It works at low addresses too, including 0. If you cast an address straight to a pointer, GCC may
 warn of an access below 0x1000, and turn one at 0 into a trap.
 
-In engine.c:
+engine.c posts a message:
 
     #include "bus.h"
     #include "engine_mail.h"
@@ -188,7 +225,7 @@ In engine.c:
       mail_write(&message);
     }
 
-In gauges.c:
+gauges.c takes it:
 
     #include "bus.h"
     #include "gauges_mail.h"
@@ -200,22 +237,24 @@ In gauges.c:
       return message.body;
     }
 
-| For each record and field, the header has | |
+A header has these for each record and field:
+
+| Name | What it has |
 |-|-|
 | `struct mail` | A member for each field, of the smallest `uintN_t` that holds it |
 | `mail_read(struct mail *)`, `mail_write(const struct mail *)` | The accesses that `transfers` shows, and a load before each merge |
 | `mail_get_ready()`, `mail_set_ready(value)` | The accesses that `recipes` shows for the field |
 
-A write ignores bits above a field's size, and a comment marks each store that isn't atomic. A
-header is C99 or later. It can be included twice, beside others for the same processor, and in
-several files of one program. Its other names begin with `lanes_` or `LANES_`.
+As in a recipe, a write ignores bits above a field's size, and a comment marks each store that isn't
+atomic. A header is C99 or later. It can be included twice, beside others for the same processor,
+and in several files of one program. Its other names begin with `lanes_` or `LANES_`.
 
 A `-` in a name becomes `_`. `header` refuses the line of a name that still wouldn't compile, like
 `default` or `4wd`, and the later line of two whose names would collide. It only checks the records
 that it prints, so headers made with `-r` can collide, as those of `door-lock` and `door_lock`
 would. The compiler reports that, if a file includes both.
 
-### Padding
+## Padding
 
 If a record has a `size`, a whole write stores zero in all of its padding, and so needn't merge it.
 In examples/dashboard.unit, chimes writes `trip` with two stores that aren't atomic. If its line is
@@ -246,7 +285,7 @@ every processor.
 ## Identifying a wiring
 
 Where you aren't sure of a bridge, list the candidates, as in `via plain|munge|mirror plain|flipped`.
-Then put a pattern in memory, and write down what the processor loads:
+Then make a *capture*: put a pattern in memory, and write down what one processor loads.
 
     processor radio
     memory 0x200 a0 a1 a2 a3 a4 a5 a6 a7 a8 a9 aa ab ac ad ae af
@@ -266,114 +305,61 @@ The last line is on standard error. If the wirings do differ, it says how to tel
 apart. It suggests a load of a width that they all allow, if any would rule some out. Otherwise it
 can only name a width or a load that your board may not have.
 
-## What's proved, and what's tested
-
-Apart from those under "Input and output", the proofs begin once the files have been read, and stop
-before the text is printed.
-
-**Values read back** (src/machine.stet, which also defines what a load and a store do).
-- Proved: for any value and any contents of memory, what one processor's recipe writes is what any
-  other's reads, cut to the field's size. That includes the swaps, shifts and masks.
-- Proved: a write leaves every byte outside its field as it was, so other fields read the same.
-  Both of these are about recipes that run one at a time. A store that doesn't load and merge never
-  even touches a byte outside its field.
-- Only tested: that the printed C says what was proved, and which stores are marked `not atomic`
-  with which names. On random units, the recipes are run as printed on a separate model of the
-  hardware, both by Python and by a C compiler, if there is one.
-
-**Whole records** (src/whole_records.stet).
-- Proved: what one processor writes, whole or by field, any other reads back, either way. A whole
-  write by any processor leaves its record's padding all zero, and every byte outside its fields
-  and padding as it was. These are about reads and writes that run one at a time.
-- Proved: a record's padding is refused exactly when another record has a field there. Otherwise a
-  whole write changes no other record's field.
-- Proved: if a whole read overlaps one whole write, and finds the `last` field changed from what it
-  held just before that write, it gets all of that write's values. That supposes that each access
-  is indivisible, that they reach memory in order, and that nothing else writes meanwhile. It isn't
-  enough that the field has changed since the reader's previous read.
-- Proved: a `last` field is refused exactly when a whole read or write would split it between
-  accesses. If it isn't refused, its own recipes are one store and one load. That the store is the
-  narrowest is only tested.
-- Proved: transfers use only aligned accesses that the path allows.
-- Only tested: that each record gets its own fields, `last` and span from the description, and that
-  its padding and `last` are checked whenever `transfers` or `header` shows it. So are the order of
-  the other accesses, and what `transfers` prints, including which stores are marked `not atomic`.
-- Only tested: everything about the header's text. If there's a C compiler, the headers of random
-  units are compiled as C99 to C2x with warnings as errors, and run on the model of the hardware,
-  with each access compared to `transfers` and `recipes`. So are whole writes of up to 65,536 bytes,
-  which have to compile to under 1 KB for one field. C's keywords, the compiler's macros and the
-  header's own words are each tried as a name. The sample bus.h is compiled with headers for
-  addresses from 0 up, and has to give no warning and no trap. It isn't run at those addresses.
-
-**Paths and widths.**
-- Checked each time that a step's permutation is made: it loses or doubles no byte. It's proved that
-  composing them keeps that true.
-- Proved: a step that's accepted moves bytes as the table above says, and keeps an access together.
-  A step other than `order` is refused exactly when it would misalign an access, or the access is
-  too narrow to have the two parts that it swaps.
-- Proved: a path takes each byte where its processor and then each of its bridges would, in order.
-  It allows just the widths that they all have, and a recipe uses only aligned accesses of those.
-- Only tested: which `order` steps are refused, putting the steps of one line together, and what
-  `paths` and `layout` print.
-
-**Fields.**
-- Proved: each kind of layout puts a field where it should, with its bytes at different addresses.
-  A field is refused as an overlap exactly when it would share a byte with an earlier one.
-- Proved: a `like` record has a place for a field exactly when the field is one aligned access that
-  the path allows.
-- Proved: a field is refused as outside its span exactly when one of its bytes is outside it.
-- Only tested: that every described field is placed, by its own record's layout and under its own
-  name, that it's checked against its own record's span, and that a `like` record gets its own
-  processor's path.
-
-**Identifying.**
-- Proved: the search finds every choice of candidates under which each load would return its
-  captured value. It finds each once, in order, and finds no other. It first merges the known
-  bridges into the stages before them, and that changes neither the matches nor their order.
-- Proved: the matches are only called alike if they all are, and the width or load that's named does
-  tell some apart. If a load that they all allow would rule some out, such a load is suggested.
-- Only tested: that the search ends, that each load is paired with the memory above it, that each
-  match is printed by its bridges' names and counted in the advice, and which advice is chosen when
-  several would do. So is the code that joins these proved steps together, and that known bridges
-  add little time.
-
-**The fewest accesses** is only tested, against the best of all the aligned accesses that a path
-allows. That's done for every size of field at every offset with every set of widths, for scattered
-fields behind random bridges, and for the printed recipes of random units. For whole records, it's
-done for every set of bytes in 8 and every span of up to 9 with every set of widths, behind random
-bridges, and for the printed transfers of random units, with and without sizes.
-
-**Input and output.**
-- Proved: a capture's numbers are read as hexadecimal. An address or a value counts as a number
-  exactly when it's `0x` and up to 64 bits in hexadecimal, and a byte exactly when it's two
-  hexadecimal digits.
-- Proved: nothing goes to standard output when a file is refused.
-- Only tested: the rest of reading the files, including which word is read as what, what else is
-  refused and its line number. So are which processors `-p` shows, and the exit codes.
-
-Composing a known path and planning a recipe are proved to finish without a panic. Elsewhere,
-indexes and arithmetic that the compiler can't prove safe are checked at run time, and it's only
-tested that none of those checks fails.
-
-The tests need python3.
+## Speed
 
 The recipes of 20,000 fields for 8 processors take under 2 seconds, and their transfers or a header
-under 1.
+take under 1.
 
-Known bridges add almost nothing to `identify`'s time, wherever they are on the path. With bridges
-that only reverse, swap and xor, it skips the choices that repeat a dead end, so it can rule out
-dozens of uncertain stages in seconds. Remembering those takes up to about 5 MB for each stage, and
-it still has to print every match. With `order` or `swap-address-bits` it may have to try every
-combination. It's meant for up to about a billion of those. More can take very long, with no sign of
-progress.
+`identify` is meant for up to about a billion wirings. More can take very long, with no sign of
+progress. Known bridges add almost nothing to its time. If the bridges only reverse, swap and xor,
+it skips repeated dead ends, at up to about 5 MB for each stage, and can rule out dozens of
+uncertain stages in seconds. It still has to print every match. With `order` or `swap-address-bits`
+it may have to try every wiring. On one x86-64 machine, it tried from 260 million a second (3 stages
+of 1,000 candidates) down to 14 million (30 stages of 2), or from 35 down to 9 without AVX-512. The
+bridges and the capture matter too.
 
-It tries from about 10 to 260 million wirings a second, and is slower with many stages of few
-candidates. These rates are for a billion wirings of bridges with a random `order`, on one x86-64
-machine. The bridges and the capture matter too, and other runs of the last shape reached 50.
+## What's proved, and what's only tested
 
-| Stages | Candidates at each | Million wirings a second | Without AVX-512 |
-|-|-|-|-|
-| 3 | 1,000 | 260 | 35 |
-| 9 | 10 | 125 | 29 |
-| 15 | 4 | 50 | 18 |
-| 30 | 2 | 14 | 9 |
+The proofs begin once the files have been read and stop before the text is printed, apart from the
+last point below. They use the model of loads and stores in src/machine.stet, and suppose that reads
+and writes run one at a time, except where one is said to overlap another.
+
+**These are proved:**
+- **Values read back.** What one processor writes, whole or by field, any other reads back either
+  way, cut to the field's size. Every access is aligned, and has a width that its path allows.
+- **Writes stay in bounds.** A field's write changes no other byte, and touches none unless it
+  merges. A whole write zeroes its padding, and changes nothing else but its own fields. Padding is
+  refused exactly when another record has a field there.
+- **`last` brings the rest.** If a whole read overlaps one whole write, and finds `last` changed
+  from just before that write, it gets all of that write's values. A change since the reader's
+  previous read isn't enough. Accesses have to be indivisible and in order, with no other writer.
+- **`last` isn't torn.** It's refused exactly when a whole read or write would split it. Otherwise
+  its own recipes are one store and one load.
+- **Paths follow the hardware.** A step moves bytes as the table says, and keeps an access together.
+  Except for `order`, it's refused exactly when it would misalign an access or has no two parts to
+  swap. A path follows its bridges in order, and allows just the widths that they and the processor
+  share. That no byte is lost or doubled is checked at run time for a step, and proved for a path.
+- **Fields lie where their layout puts them.** The checks for an overlap, for a byte outside the
+  span and for a `like` field that isn't one allowed access each refuse exactly those fields.
+- **`identify` finds every match,** once, in order, and no other. It calls them alike only if they
+  are, and a width or load that it names tells some apart. If a load that they all allow would rule
+  some out, it names such a load.
+- **A capture's numbers are read as hexadecimal,** or refused. If any file is refused, nothing goes
+  to standard output.
+
+**These are only tested:**
+- **The rest of the input** is only tested, including which word is read as what, which `order`
+  steps are refused, putting a line's steps together, line numbers, options and exit codes.
+- **The code between the proved parts** gives each record its own fields, names, layout, path and
+  span, calls the checks, pairs each captured load with its memory, and joins `identify`'s steps.
+- **The printed text** includes all of the C and the `not atomic` marks. The recipes and headers of
+  random units are run on a separate model of the hardware. The sample bus.h is compiled for
+  addresses from 0 up, but isn't run at them.
+- **The fewest and narrowest accesses** are compared with an exhaustive search. Their order, apart
+  from `last`, is only tested too, and so is which advice `identify` gives if several would do.
+- **Speed, a header's code size and that the search ends** are only tested, and so is that no
+  run-time check fails. Composing a known path and planning a recipe are proved to finish without
+  a panic.
+
+To check all of this, run `stet prove --thorough` and `stet test --thorough --scripts`. The scripts
+in test/ need python3, and those that compile C are skipped if there's no `cc`.
