@@ -44,8 +44,8 @@ None.
 - A store that isn't atomic is never refused for that, even if it rewrites another record's `last`
   field.
 - Whether a write would split a `last` field is judged with the padding, which can fill out a store.
-- Among reads with the fewest loads, a field's has few swaps, shifts and masks, though not always
-  the fewest possible. A whole read's takes in the fewest bytes in all.
+- Among reads with the fewest loads, a recipe uses one with few swaps, shifts and masks, though not
+  always the fewest possible. A transfer uses one that takes in the fewest bytes in all.
 - A bridge can send accesses of two widths from one address to different bytes. If a transfer has
   both, the narrower comes first.
 - Besides C's keywords up to C23, `header` refuses the limits that <stdint.h> defines, such as

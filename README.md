@@ -321,15 +321,15 @@ bridges and the capture matter too.
 ## What's proved, and what's only tested
 
 The proofs begin once the files have been read and stop before the text is printed, apart from the
-last point below. They use the model of loads and stores in src/machine.stet, and suppose that reads
+last one listed. They use the model of loads and stores in src/machine.stet, and suppose that reads
 and writes run one at a time, except where one is said to overlap another.
 
 **These are proved:**
 - **Values read back.** What one processor writes, whole or by field, any other reads back either
   way, cut to the field's size. Every access is aligned, and has a width that its path allows.
-- **Writes stay in bounds.** A field's write changes no other byte, and touches none unless it
-  merges. A whole write zeroes its padding, and changes nothing else but its own fields. Padding is
-  refused exactly when another record has a field there.
+- **Writes stay in bounds.** A field's write changes no other byte, and a store of it that doesn't
+  merge never even touches one. A whole write zeroes its padding, and changes nothing else but its
+  own fields. Padding is refused exactly when another record has a field there.
 - **`last` brings the rest.** If a whole read overlaps one whole write, and finds `last` changed
   from just before that write, it gets all of that write's values. A change since the reader's
   previous read isn't enough. Accesses have to be indivisible and in order, with no other writer.
